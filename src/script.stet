@@ -1,0 +1,67 @@
+// The script of bare consonants: what reaches the page, and which words the marks could stand for.
+
+// Y is a consonant in this script.
+pub fn is_vowel(letter: u8) -> Bool { letter is 'a' | 'e' | 'i' | 'o' | 'u' }
+
+pub fn count_vowels(marks: Str) -> Size { marks.bytes.count(letter => is_vowel(letter)) }
+
+// Returns what reaches the page. Small vowels fade, and capital ones are smuggled through.
+pub fn ink(typed: [u8]) -> List<u8> {
+  claim result == consonants(typed).map(letter => letter.lower_ascii())
+
+  typed.filter(letter => not is_vowel(letter)).map(letter => letter.lower_ascii())
+}
+
+// Whether the word can be made from the marks by adding vowels, and in no other way.
+pub fn fits(marks: [u8], word: [u8]) -> Bool {
+  claim result == adds_only_vowels(marks, word)
+  claim if result { is_faithful(marks, word) } by { adding_vowels_is_faithful(marks, word) }
+
+  var used = 0
+  for at, letter in word {
+    invariant 0 <= used <= marks.size
+    invariant adds_only_vowels(marks, word) == adds_only_vowels(marks[used..], word[at..])
+
+    if used < marks.size and marks[used] == letter {
+      used += 1
+    } else if not is_vowel(letter) {
+      return false
+    }
+  }
+
+  used == marks.size
+}
+
+spec fn adds_only_vowels(marks: [u8], word: [u8]) -> Bool {
+  if word.size == 0 { return marks.size == 0 }
+  if marks.size > 0 and marks[0] == word[0] { return adds_only_vowels(marks[1..], word[1..]) }
+  is_small_vowel(word[0]) and adds_only_vowels(marks, word[1..])
+}
+
+spec fn is_small_vowel(letter: u8) -> Bool {
+  letter == 'a' or letter == 'e' or letter == 'i' or letter == 'o' or letter == 'u'
+}
+
+pub spec fn consonants(word: [u8]) -> [u8] { word.filter(letter => not is_small_vowel(letter)) }
+
+// Whether the marks all appear in the word, in order, with the same consonants before each.
+pub spec fn keeps_marks(marks: [u8], word: [u8]) -> Bool {
+  if marks.size == 0 { return true }
+  if word.size == 0 { return false }
+  (marks[0] == word[0] and keeps_marks(marks[1..], word[1..]))
+    or (is_small_vowel(word[0]) and keeps_marks(marks, word[1..]))
+}
+
+// The spec's promise about one word: exactly the consonants written, and every vowel supplied.
+pub spec fn is_faithful(marks: [u8], word: [u8]) -> Bool {
+  consonants(marks) == consonants(word) and keeps_marks(marks, word)
+}
+
+proof fn adding_vowels_is_faithful(marks: [u8], word: [u8]) {
+  claim if adds_only_vowels(marks, word) { is_faithful(marks, word) }
+
+  if word.size > 0 {
+    adding_vowels_is_faithful(marks, word[1..])
+    if marks.size > 0 { adding_vowels_is_faithful(marks[1..], word[1..]) }
+  }
+}
