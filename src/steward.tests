@@ -1,0 +1,86 @@
+import ./script
+
+fn Circumstances.top_two(self, marks: Str) -> (Text, Text?) {
+  found = @interpret(Order(marks)) else panic("no reading")
+  (found.best.reading.text(), found.second.map(second => second.reading.text()))
+}
+
+fn Circumstances.reads(self, marks: Str) -> Text { @top_two(marks).0 }
+
+fn in_season(season: Season) -> Circumstances { Circumstances { season } }
+
+test "the season tells boats from beets from boots" {
+  expect in_season(:summer).reads("sll th bts") == "sell the boats"
+  expect in_season(:autumn).reads("sll th bts") == "sell the beets"
+  expect in_season(:winter).reads("sll th bts") == "sell the boots"
+}
+
+test "sense outweighs the season of one word" {
+  expect in_season(:autumn).top_two("mlk th gt") == ("milk the goat", "milk the gate")
+}
+
+test "a thought outweighs sense until it fades" {
+  var steward = in_season(:winter)
+  steward.think_of(:thing(:gate), 6)
+  steward.think_of(:thing(:gate), 2)
+  expect steward.top_two("mlk th gt") == ("milk the gate", "milk the goat")
+  steward.let_thoughts_fade()
+  expect steward.reads("mlk th gt") == "milk the gate"
+  steward.let_thoughts_fade()
+  expect steward.reads("mlk th gt") == "milk the goat"
+  steward.let_thoughts_fade()
+  expect steward.thoughts.is_empty()
+}
+
+test "a vowel outweighs any thought, if it's the right vowel" {
+  var steward = in_season(:autumn)
+  steward.think_of(:thing(:gate), 6)
+  expect steward.top_two("mlk th got") == ("milk the goat", none)
+  expect steward.reads("mlk th gat") == "milk the gate"
+}
+
+test "a word that's spelled out is taken as it stands" {
+  var steward = in_season(:summer)
+  steward.think_of(:thing(:boat), 6)
+  expect steward.top_two("sll th bat") == ("sell the bat", "sell the boat")
+}
+
+test "a tie goes to the dictionary" {
+  expect in_season(:spring).top_two("mend th bt") == ("mend the boat", "mend the boot")
+}
+
+test "the second-best reading is another deed, and not the same one in other words" {
+  expect in_season(:spring).top_two("sll shp") == ("sell sheep", "sell ship")
+}
+
+fn bare(text: Str) -> List<u8> { text.bytes.filter(letter => not "aeiou".has(letter)) }
+
+test "both readings keep the consonants and the vowels" (
+  steward: Circumstances,
+  deed: Deed,
+  kept: u32,
+) {
+  // Each bit of `kept` says whether to smuggle the letter at its position.
+  sentence = "{deed.verb.name} the {deed.thing.name}"
+  var typed = List<u8>()
+  for at, letter in sentence.bytes {
+    typed.push(if ((kept >> at) & 1) == 1 { letter.upper_ascii() } else { letter })
+  }
+
+  marks = script.ink(typed).utf8_lossy()
+  (best, second) = steward.top_two(marks)
+  for reading in [best, second else best] {
+    expect bare(reading) == bare(sentence)
+    for vowel in "aeiou".bytes {
+      expect reading.bytes.count(it => it == vowel) >= marks.bytes.count(it => it == vowel)
+    }
+  }
+}
+
+test "an order that's spelled out is always read as it stands" (
+  steward: Circumstances,
+  deed: Deed,
+) {
+  sentence = "{deed.verb.name} the {deed.thing.name}"
+  expect steward.reads(sentence) == sentence
+}
