@@ -1,9 +1,16 @@
 // The script of bare consonants: what reaches the page, and which words the marks could stand for.
 
+// How many vowels can be smuggled into one letter.
+pub const vowel_allowance = 3
+
 // Y is a consonant in this script.
 pub fn is_vowel(letter: u8) -> Bool { letter is 'a' | 'e' | 'i' | 'o' | 'u' }
 
-pub fn count_vowels(marks: Str) -> Size { marks.bytes.count(letter => is_vowel(letter)) }
+pub fn count_vowels(marks: Str) -> Size {
+  claim result == marks.bytes.count(letter => is_small_vowel(letter))
+
+  marks.bytes.count(letter => is_vowel(letter))
+}
 
 // Returns what reaches the page. Small vowels fade, and capital ones are smuggled through.
 pub fn ink(typed: [u8]) -> List<u8> {
