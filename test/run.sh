@@ -2,4 +2,4 @@
 # Tries the built program, $PROGRAM.
 set -eu
 
-[ "$(echo 'mend the bOat' | "$PROGRAM")" = 'mnd th bot' ]
+printf 'mend the bOAt\nsend\n' | "$PROGRAM" | grep -qF 'mnd th boat  ->  mend the boat'

@@ -1,0 +1,45 @@
+// The player's writing desk. It answers each typed line with the text to print.
+import ./game { Game }
+import ./letter { Letter }
+import ./pages
+import ./steward { Interpretation }
+
+pub type Desk {
+  game: Game,
+  draft: Letter = Letter(),
+  last_readings: List<Interpretation> = [],
+  pub readonly is_closed: Bool = false,
+}
+
+pub fn Desk.new() -> Desk { Desk { game: Game() } }
+
+pub fn Desk.greeting(self) -> Text { "{pages.introduction}\n\n{pages.heading(@game)}" }
+
+pub fn Desk.answer(edit self, typed: [u8]) -> Text {
+  line = typed.utf8_lossy().lower_ascii()
+  match line.words().list() {
+    ["quit"] => {
+      @is_closed = true
+      "You lay down your pen."
+    }
+    ["help"] | ["?"] => pages.help
+    ["second"] => pages.second_readings(@last_readings)
+    _ if @game.is_over => "The year is over. Type second or quit."
+    [] => pages.draft(@draft)
+    ["undo"] => {
+      if @draft.strike() is none { return "There's nothing to strike out." }
+      pages.draft(@draft)
+    }
+    ["send"] => @send()
+    else => {
+      @draft.write(typed) catch refusal { return pages.refusal(refusal) }
+      pages.draft(@draft)
+    }
+  }
+}
+
+fn Desk.send(edit self) -> Text {
+  @last_readings = @game.send(replace(edit @draft, Letter()))
+  next = if @game.is_over { "The year is over." } else { pages.heading(@game) }
+  "{pages.readings(@last_readings)}\n\n{next}"
+}

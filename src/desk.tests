@@ -1,0 +1,59 @@
+// Types the lines, and returns the answer to the last.
+fn Desk.say(edit self, lines: [Str]) -> Text {
+  var answer = ""
+  for line in lines { answer = @answer(line) }
+  answer
+}
+
+fn after(lines: [Str]) -> Text {
+  var session = Desk()
+  session.say(lines)
+}
+
+test "the draft shows only what will reach Hobb" {
+  expect after(["mend the bOat", "sow beets", "sow corn", "undo"])
+    == "  1. mnd th bot\n  2. sw bts\n2 orders and 2 vowels left. Type send to post the letter."
+}
+
+test "a refusal says what's wrong" {
+  expect after(["tickle the goat"]) == "Not written: Hobb knows no verb like \"tckl\"."
+  expect after(["milk the zebra"]) == "Not written: Hobb knows no thing like \"zbr\"."
+  expect after(["milk old goat"]) == "Not written: before \"gt\", Hobb can make nothing of \"ld\"."
+  expect after(["milk"]) == "Not written: an order is a verb and a thing, as in \"mend the boat\"."
+  expect after(["MILK THE GOAT"])
+    == "Not written: that takes 4 capital vowels, and you have 3 left."
+  expect after(["undo"]) == "There's nothing to strike out."
+}
+
+test "Hobb shows his second-best reading, and why it lost" {
+  expect after(["milk the goat, milk the gOat", "send", "second"]) == """
+      mlk th gt   best:    milk the goat  5 = sense 3 + season 2
+                  second:  milk the gate  0
+      mlk th got  best:    milk the goat  5 = sense 3 + season 2
+                  second:  (none)
+    """
+}
+
+test "asking for the second-best reading changes nothing" {
+  var session = Desk()
+  _ = session.say(["milk the goat", "send", "sow beets"])
+  before = session
+  _ = session.say(["second"])
+  expect session == before
+}
+
+test "the year ends after twelve letters" {
+  var session = Desk()
+  for _ in 0..12 {
+    expect not session.game.is_over
+    _ = session.say(["send"])
+  }
+
+  expect session.say([each("send", "milk the goat")]).starts_with("The year is over.")
+}
+
+test "no line upsets the desk, or reaches the screen unescaped" (line: List<u8>) {
+  var session = Desk()
+  expect not session.answer(concat(["milk the ", line])).has(27)
+  expect not session.answer(line).is_empty()
+}

@@ -1,0 +1,119 @@
+// What the game prints in plain English.
+import printf
+import unicode
+import ./game { Game }
+import ./grammar { Order }
+import ./letter { Letter, Refusal }
+import ./lexicon { Verb }
+import ./script
+import ./steward { Choice, Interpretation }
+
+pub const introduction: Text = """
+  LETTERS WITHOUT VOWELS
+
+  You run a distant farm by post, and the post has no vowels. Boat, beet and bat
+  all reach Hobb, your steward, as "bt", and he has to guess.
+
+  Type orders such as "mend the boat", and then "send". Small vowels fade on the
+  way, but three CAPITAL ones get through in each letter: "mend the bOat".
+  Type "help" for the rest.
+  """
+
+pub const help: Text = """
+  An order is a verb and a thing: "milk the goat", "sow beets", "sell some meal".
+  A letter holds four orders, and three vowels. Write a vowel as a CAPITAL to
+  smuggle it: "milk the gOat" arrives as "mlk th got". Y is a consonant.
+
+    send      post the letter, and let a month go by
+    undo      strike out the last order
+    second    see Hobb's second-best reading of your last letter, and why it lost
+    quit      leave the game
+
+  Hobb keeps every consonant and every vowel that you send. He takes a word that's
+  spelled out in full as it stands. Otherwise he picks the reading that scores most:
+    3         if it makes sense
+    2         for each word that's in season
+    2 to 6    for each word that's on his mind
+  A tie goes to whichever comes first in the dictionary.
+  """
+
+pub fn heading(state: Game) -> Text { "=== {state.month.title}, in {state.month.season.name} ===" }
+
+// Lines up the columns, and indents the rows.
+fn columns(rows: [List<Text>]) -> Text {
+  unicode.format_table(rows, []).lines().map(line => "  {line}").join("\n")
+}
+
+pub fn draft(unsent: Letter) -> Text {
+  var page = ""
+  for at, order in unsent.orders { page.add("  {at + 1}. {order.text()}\n") }
+
+  orders = (letter.max_orders - unsent.orders.size).with_noun("order", "orders")
+  vowels = unsent.vowels_left().with_noun("vowel", "vowels")
+  "{page}{orders} and {vowels} left. Type send to post the letter."
+}
+
+pub fn refusal(reason: Refusal) -> Text {
+  why = match reason {
+    :too_many_orders => "a letter holds only {letter.max_orders} orders"
+    :too_many_vowels(needed, left) => {
+      "that takes {needed.with_noun("capital vowel", "capital vowels")}, and you have {left} left"
+    }
+    :unreadable(order) => why_unreadable(order)
+  }
+
+  "Not written: {why}."
+}
+
+fn why_unreadable(order: Order) -> Text {
+  if order.words.size is not 2 | 3 {
+    return "an order is a verb and a thing, as in \"mend the boat\""
+  }
+
+  verb = order.words[0]
+  noun = order.words[order.words.size - 1]
+  if not Verb.all.any(known => script.fits(verb, known.name)) {
+    "Hobb knows no verb like {quoted(verb)}"
+  } else if not lexicon.nouns.any(known => script.fits(noun, known.text)) {
+    "Hobb knows no thing like {quoted(noun)}"
+  } else {
+    "before {quoted(noun)}, Hobb can make nothing of {quoted(order.words[1])}"
+  }
+}
+
+fn quoted(marks: Str) -> Text { "\"{printf.replace_control_chars(marks)}\"" }
+
+pub fn readings(found: [Interpretation]) -> Text {
+  if found.is_empty() { return "Hobb holds your blank page up to the light." }
+
+  rows: List<List<Text>> = found.map(one => [one.order.text(), "->", one.best.reading.text()])
+  "Hobb reads:\n{columns(rows)}"
+}
+
+pub fn second_readings(found: [Interpretation]) -> Text {
+  if found.is_empty() {
+    return "Hobb has no orders of yours in hand. Send him some first."
+  }
+
+  var rows = List<List<Text>>()
+  for one in found {
+    rows.push([one.order.text(), "best:", one.best.reading.text(), reasons(one.best)])
+    rows.push(match one.second {
+      some(second) => ["", "second:", second.reading.text(), reasons(second)]
+      none => ["", "second:", "(none)"]
+    })
+  }
+
+  columns(rows)
+}
+
+fn reasons(choice: Choice) -> Text {
+  appeal = choice.appeal
+  parts = [("sense", appeal.sense), ("season", appeal.season), ("mind", appeal.mind)]
+    .filter(((_, points)) => points > 0)
+    .map(((name, points)) => "{name} {points}")
+
+  var text = if parts.is_empty() { "0" } else { "{appeal.total()} = {parts.join(" + ")}" }
+  if appeal.spelled_out > 0 { text.add(", {appeal.spelled_out} spelled out") }
+  text
+}
