@@ -1,13 +1,12 @@
 // The player's writing desk. It answers each typed line with the text to print.
-import ./game { Game }
+import ./game { Game, Report }
 import ./letter { Letter }
 import ./pages
-import ./steward { Interpretation }
 
 pub type Desk {
   game: Game,
   draft: Letter = Letter(),
-  last_readings: List<Interpretation> = [],
+  last_report: Report = Report {},
   pub readonly is_closed: Bool = false,
 }
 
@@ -23,7 +22,7 @@ pub fn Desk.answer(edit self, typed: [u8]) -> Text {
       "You lay down your pen."
     }
     ["help"] | ["?"] => pages.help
-    ["second"] => pages.second_readings(@last_readings)
+    ["second"] => pages.second_readings(@last_report.readings)
     _ if @game.is_over => "The year is over. Type second or quit."
     [] => pages.draft(@draft)
     ["undo"] => {
@@ -39,7 +38,8 @@ pub fn Desk.answer(edit self, typed: [u8]) -> Text {
 }
 
 fn Desk.send(edit self) -> Text {
-  @last_readings = @game.send(replace(edit @draft, Letter()))
+  @last_report = @game.send(replace(edit @draft, Letter()))
   next = if @game.is_over { "The year is over." } else { pages.heading(@game) }
-  "{pages.readings(@last_readings)}\n\n{next}"
+  remarks = @last_report.outcomes.map(outcome => outcome.remark).join("\n")
+  "{pages.readings(@last_report.readings)}\n\n{remarks}\n\n{next}"
 }

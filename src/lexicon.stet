@@ -88,6 +88,8 @@ pub table Thing | plural: Str? | kind: Kind | season: Season? {
   well          | "wells"      | :building  | :summer
 }
 
+pub fn Thing.in_general(self) -> Str { @plural else @name }
+
 pub type Number = singular | plural | uncounted
 
 // The small word that may stand before a noun, and the nouns that it agrees with.
