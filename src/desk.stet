@@ -1,18 +1,15 @@
 // The player's writing desk. It answers each typed line with the text to print.
-import ./game { Game, Report }
+import ./game { Game }
 import ./letter { Letter }
 import ./pages
 
-pub type Desk {
-  game: Game,
-  draft: Letter = Letter(),
-  last_report: Report = Report {},
-  pub readonly is_closed: Bool = false,
+pub type Desk { game: Game, draft: Letter = Letter(), pub readonly is_closed: Bool = false }
+
+pub fn Desk.new(seed: Int) -> Desk { Desk { game: Game(seed) } }
+
+pub fn Desk.greeting(self) -> Text {
+  "{pages.introduction}\n\n{@news()}\n\n{pages.heading(@game)}"
 }
-
-pub fn Desk.new() -> Desk { Desk { game: Game() } }
-
-pub fn Desk.greeting(self) -> Text { "{pages.introduction}\n\n{pages.heading(@game)}" }
 
 pub fn Desk.answer(edit self, typed: [u8]) -> Text {
   line = typed.utf8_lossy().lower_ascii()
@@ -22,7 +19,7 @@ pub fn Desk.answer(edit self, typed: [u8]) -> Text {
       "You lay down your pen."
     }
     ["help"] | ["?"] => pages.help
-    ["second"] => pages.second_readings(@last_report.readings)
+    ["second"] => pages.second_readings(@game.report.readings)
     _ if @game.is_over => "The year is over. Type second or quit."
     [] => pages.draft(@draft)
     ["undo"] => {
@@ -38,8 +35,12 @@ pub fn Desk.answer(edit self, typed: [u8]) -> Text {
 }
 
 fn Desk.send(edit self) -> Text {
-  @last_report = @game.send(replace(edit @draft, Letter()))
+  @game.send(replace(edit @draft, Letter()))
   next = if @game.is_over { "The year is over." } else { pages.heading(@game) }
-  remarks = @last_report.outcomes.map(outcome => outcome.remark).join("\n")
-  "{pages.readings(@last_report.readings)}\n\n{remarks}\n\n{next}"
+  "{pages.readings(@game.report.readings)}\n\n{@news()}\n\n{next}"
+}
+
+fn Desk.news(self) -> Text {
+  report = @game.report
+  (report.outcomes.map(outcome => outcome.remark) + report.new_jobs.map(job => job.news)).join("\n")
 }

@@ -6,7 +6,7 @@ fn Desk.say(edit self, lines: [Str]) -> Text {
 }
 
 fn after(lines: [Str]) -> Text {
-  var session = Desk()
+  var session = Desk(1)
   session.say(lines)
 }
 
@@ -26,16 +26,17 @@ test "a refusal says what's wrong" {
 }
 
 test "Hobb shows his second-best reading, and why it lost" {
+  // This year opens with the gate off its hinges.
   expect after(["milk the goat, milk the gOat", "send", "second"]) == """
       mlk th gt   best:    milk the goat  5 = sense 3 + season 2
-                  second:  milk the gate  0
+                  second:  milk the gate  2 = mind 2
       mlk th got  best:    milk the goat  5 = sense 3 + season 2
                   second:  (none)
     """
 }
 
 test "asking for the second-best reading changes nothing" {
-  var session = Desk()
+  var session = Desk(1)
   _ = session.say(["milk the goat", "send", "sow beets"])
   before = session
   _ = session.say(["second"])
@@ -43,7 +44,7 @@ test "asking for the second-best reading changes nothing" {
 }
 
 test "the year ends after twelve letters" {
-  var session = Desk()
+  var session = Desk(1)
   for _ in 0..12 {
     expect not session.game.is_over
     _ = session.say(["send"])
@@ -53,7 +54,7 @@ test "the year ends after twelve letters" {
 }
 
 test "no line upsets the desk, or reaches the screen unescaped" (line: List<u8>) {
-  var session = Desk()
+  var session = Desk(1)
   expect not session.answer(concat(["milk the ", line])).has(27)
   expect not session.answer(line).is_empty()
 }

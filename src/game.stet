@@ -1,13 +1,14 @@
 // A year on the farm, one letter a month.
 import ./antics
 import ./farm { Farm, Outcome }
-import ./grammar { Reading }
+import ./grammar { Deed, Reading }
+import ./jobs { Job }
 import ./letter { Letter }
 import ./lexicon { Season }
 import ./steward { Circumstances, Interpretation }
 
-// What he has just done stays on his mind for a month.
-const deed_weight = 2
+// What he has just handled, and what's waiting to be done, are lightly on his mind.
+const passing_thought = 2
 
 pub table Month | title: Str  | season: Season {
   march         | "March"     | :spring
@@ -24,18 +25,30 @@ pub table Month | title: Str  | season: Season {
   february      | "February"  | :winter
 }
 
-pub type Game {
-  pub readonly month: Month,
-  pub readonly is_over: Bool,
-  pub readonly steward: Circumstances,
-  pub readonly farm: Farm = Farm(),
+// A job can be done in the month that it turns up, or in the next.
+pub data OpenJob { job: Job, is_last_chance: Bool = false }
+
+// What the steward has to tell: how he read the last letter, what came of it, and what's new.
+pub data Report {
+  readings: List<Interpretation> = [],
+  outcomes: List<Outcome> = [],
+  new_jobs: List<Job> = [],
 }
 
-// What happened in one month: how each order was read, and what came of it all.
-pub data Report { readings: List<Interpretation> = [], outcomes: List<Outcome> = [] }
+pub type Game {
+  pub readonly month: Month = :march,
+  pub readonly is_over: Bool = false,
+  pub readonly steward: Circumstances = Circumstances { season: :spring },
+  pub readonly farm: Farm = Farm(),
+  pub readonly open_jobs: List<OpenJob> = [],
+  pub readonly report: Report = Report {},
+  pub readonly seed: Int,
+}
 
-pub fn Game.new() -> Game {
-  Game { month: :march, is_over: false, steward: Circumstances { season: Month.march.season } }
+pub fn Game.new(seed: Int) -> Game {
+  var game = Game { seed }
+  game.begin(:march)
+  game
 }
 
 // He reads the whole letter before he does any of it, so one order can't color the next.
@@ -46,34 +59,64 @@ fn read_letter(reader: Circumstances, sent: Letter) -> List<Interpretation> {
   sent.orders.map(order => reader.interpret(order) else panic("a letter's orders have readings"))
 }
 
-// Plays one month.
-pub fn Game.send(edit self, sent: Letter) -> Report {
+// Plays one month, and leaves a new report.
+pub fn Game.send(edit self, sent: Letter) {
   require not @is_over
 
-  var report = Report { readings: read_letter(@steward, sent) }
+  readings = read_letter(@steward, sent)
+  @report = Report { readings }
   @steward.let_thoughts_fade()
-  for found in report.readings { report.outcomes.push(@carry_out(found.best.reading)) }
+  for found in readings { @carry_out(found.best.reading) }
 
-  if Month.all.get(Int(@month) + 1) is some(next) {
-    report.outcomes.append(@begin(next))
-  } else {
-    @is_over = true
-  }
-
-  report
+  next = Month.all.get(Int(@month) + 1)
+  @is_over = next is none
+  @age_jobs()
+  if next is some(month) { @begin(month) }
 }
 
-fn Game.carry_out(edit self, reading: Reading) -> Outcome {
+fn Game.carry_out(edit self, reading: Reading) {
   deed = reading.deed()
-  outcome = @farm.work(deed, @month.season) else antics.attempt(deed)
-  @farm.enter_in_books(outcome)
-  @steward.think_of(:thing(deed.thing), deed_weight)
-  Outcome { ..outcome, remark: outcome.remark.replace("#", reading.noun.text) }
+  outcome = @finish_job(deed) else @farm.work(deed, @month.season) else antics.attempt(deed)
+  @record(Outcome { ..outcome, remark: outcome.remark.replace("#", reading.noun.text) })
+  @steward.think_of(:thing(deed.thing), passing_thought)
+
+  // A job leaves the farm with the thing that needed it.
+  @open_jobs.retain(open => not @farm.has_sold(open.job.deed.thing))
 }
 
-fn Game.begin(edit self, month: Month) -> List<Outcome> {
+fn Game.finish_job(edit self, deed: Deed) -> Outcome? {
+  at = try @open_jobs.find_where(open => open.job.deed == deed)
+  Outcome { remark: @open_jobs.remove(at).job.thanks, shillings: jobs.reward }
+}
+
+// Everything that changes the purse comes through here, so that the player hears of it.
+fn Game.record(edit self, take outcome: Outcome) {
+  @farm.enter_in_books(outcome)
+  @report.outcomes.push(outcome)
+}
+
+fn Game.age_jobs(edit self) {
+  for open in replace(edit @open_jobs, []) {
+    if open.is_last_chance or @is_over {
+      @record(Outcome { remark: open.job.regret, shillings: -jobs.penalty })
+    } else {
+      @open_jobs.push(OpenJob { job: open.job, is_last_chance: true })
+    }
+  }
+}
+
+fn Game.begin(edit self, month: Month) {
   @month = month
   @steward.season = month.season
-  frozen = @farm.begin_month(month.season)
-  frozen.map(crop => Outcome { remark: "The frost has taken the {crop.in_general()}." })
+  for crop in @farm.begin_month(month.season) {
+    @record(Outcome { remark: "The frost has taken the {crop.in_general()}." })
+  }
+
+  // A job for something that has been sold never turns up, and no other takes its place.
+  drawn = jobs.draw(@seed, month.season, Int(month) % 3)
+  @report.new_jobs = drawn.filter(job => not @farm.has_sold(job.deed.thing))
+  for job in @report.new_jobs { @open_jobs.push(OpenJob { job }) }
+  for open in @open_jobs {
+    @steward.think_of(:thing(open.job.deed.thing), passing_thought)
+  }
 }

@@ -1,16 +1,39 @@
+import ./script
+
 fn Game.post(edit self, typed: Str) -> Report {
   var sent = Letter()
   sent.write(typed)
   @send(sent)
+  @report
 }
 
 fn Game.wait_until(edit self, month: Month) {
   while @month != month { _ = @post("") }
 }
 
+// A month with no jobs open, and nothing on the steward's mind.
+fn quiet(month: Month) -> Game {
+  var game = Game(1)
+  game.wait_until(month)
+  game.open_jobs = []
+  game.steward.thoughts = Map()
+  game
+}
+
+// A June in which mending the boat is the only job.
+fn june_with_leaking_boat() -> Game {
+  for seed in 0..100 {
+    var game = Game(seed)
+    game.wait_until(:june)
+    game.open_jobs.retain(open => open.job.deed == Deed { verb: :mend, thing: :boat })
+    if not game.open_jobs.is_empty() { return game }
+  }
+
+  panic("the boat never leaks in June")
+}
+
 test "he carries out what he read, and not what was meant" {
-  var game = Game()
-  game.wait_until(:june)
+  var game = quiet(:june)
   before = game.farm.purse
   report = game.post("sell the beets")
   expect report.readings[0].best.reading.text() == "sell the boats"
@@ -20,18 +43,77 @@ test "he carries out what he read, and not what was meant" {
 }
 
 test "what he did colors the next letter, but not the rest of this one" {
-  var game = Game()
+  var game = quiet(:march)
   report = game.post("paint the bOOt, paint the boat")
   expect report.readings[1].best.reading.text() == "paint the boat"
+  expect game.post("paint the boat").readings[0].best.reading.text() == "paint the boat"
 
-  game = Game()
+  game = quiet(:march)
   _ = game.post("paint the bOOt")
   expect game.post("paint the boat").readings[0].best.reading.text() == "paint the boot"
 }
 
 test "he reports the frost" {
-  var game = Game()
+  var game = quiet(:march)
   _ = game.post("sOw lEEks")
   game.wait_until(:november)
   expect game.post("").outcomes.has(Outcome { remark: "The frost has taken the leeks." })
+}
+
+test "a job pays once, in its first month or its second" {
+  var game = june_with_leaking_boat()
+  if each(false, true) { _ = game.post("") }
+  outcomes = game.post("mEnd the bOAt, mend the boat").outcomes
+  expect outcomes[0].shillings == 5 and outcomes[1].shillings <= 0
+  expect not game.open_jobs.any(open => open.job.deed.thing == :boat)
+}
+
+test "a job that's left for two letters costs three shillings" {
+  var game = june_with_leaking_boat()
+  regret = game.open_jobs[0].job.regret
+  expect game.post("").outcomes.is_empty()
+  expect game.post("").outcomes == [Outcome { remark: regret, shillings: -3 }]
+}
+
+test "a job goes with the thing that's sold" {
+  var game = june_with_leaking_boat()
+  _ = game.post("sell the bOAt")
+  expect not game.open_jobs.any(open => open.job.deed.thing == :boat)
+}
+
+test "an idle year brings 24 different jobs, and pays for each" (seed: Int) {
+  var game = Game(seed), deeds = Set<Deed>()
+  while not game.is_over {
+    for job in game.report.new_jobs { deeds.add(job.deed) }
+    _ = game.post("")
+  }
+
+  expect deeds.size == 24
+  expect game.farm.purse == 10 - 24 * 3
+}
+
+// Every way to write the sentence with at most three of its vowels.
+fn ways_to_write(sentence: Str) -> List<Text> {
+  var ways: List<Text> = [""]
+  for letter in sentence.bytes {
+    kept = ways.map(way => "{way}{Char(letter)}")
+    ways = if script.is_vowel(letter) { ways + kept } else { kept }
+  }
+
+  ways.filter(way => script.count_vowels(way) <= 3)
+}
+
+test "three vowels can get any job done, whatever is on his mind" {
+  for job in jobs.in_season(each(Season.all)) {
+    // A thought can sway him only if another deed is just as fully spelled out.
+    ways = lexicon.nouns
+      .filter(noun => noun.thing == job.deed.thing)
+      .flat_map(noun => ways_to_write("{job.deed.verb.name} {noun.text}"))
+
+    expect ways.any(way => {
+      found = Circumstances { season: :spring }.interpret(grammar.Order(way)) else return false
+      found.best.reading.deed() == job.deed
+        and (found.second?.appeal.spelled_out else -1) < found.best.appeal.spelled_out
+    })
+  }
 }

@@ -4,12 +4,14 @@ import io
 import ./desk { Desk }
 
 // Run a distant farm by letter, in a script without vowels.
-data Options {}
+data Options {
+  seed: Int?,  // play year number N, which is the same each time
+}
 
-Options is cli.Cli
+Options is cli.Cli { seed as "--seed N" }
 
-fn play() {
-  var session = Desk(), input = io.stdin()
+fn play(options: Options) {
+  var session = Desk(options.seed else Random.below(100_000)), input = io.stdin()
   Console.print("{session.greeting()}\n")
   while not session.is_closed and input.read_line() is some(line) {
     Console.print("{session.answer(line)}\n")
@@ -17,7 +19,7 @@ fn play() {
 }
 
 fn main() -> u8 {
-  _ = cli.read<Options>("letters") catch e { return cli.report(e) }
-  play() catch e { return io.report(1, "letters: {e}") }
+  options = cli.read<Options>("letters") catch e { return cli.report(e) }
+  play(options) catch e { return io.report(1, "letters: {e}") }
   0
 }
