@@ -1,4 +1,5 @@
 // The player's writing desk. It answers each typed line with the text to print.
+import ./fancies
 import ./game { Game }
 import ./letter { Letter }
 import ./pages
@@ -42,5 +43,7 @@ fn Desk.send(edit self) -> Text {
 
 fn Desk.news(self) -> Text {
   report = @game.report
-  (report.outcomes.map(outcome => outcome.remark) + report.new_jobs.map(job => job.news)).join("\n")
+  var lines = report.outcomes.map(outcome => outcome.remark) + report.new_jobs.map(job => job.news)
+  if report.fancy is some(topic) { lines.push("P.S. {fancies.confession(topic)}") }
+  lines.join("\n")
 }

@@ -1,11 +1,13 @@
 // A year on the farm, one letter a month.
+import random
 import ./antics
+import ./fancies
 import ./farm { Farm, Outcome }
 import ./grammar { Deed, Reading }
 import ./jobs { Job }
 import ./letter { Letter }
 import ./lexicon { Season }
-import ./steward { Circumstances, Interpretation }
+import ./steward { Circumstances, Interpretation, Topic }
 
 // What he has just handled, and what's waiting to be done, are lightly on his mind.
 const passing_thought = 2
@@ -33,6 +35,7 @@ pub data Report {
   readings: List<Interpretation> = [],
   outcomes: List<Outcome> = [],
   new_jobs: List<Job> = [],
+  fancy: Topic? = none,
 }
 
 pub type Game {
@@ -119,4 +122,18 @@ fn Game.begin(edit self, month: Month) {
   for open in @open_jobs {
     @steward.think_of(:thing(open.job.deed.thing), passing_thought)
   }
+
+  @take_a_fancy()
+}
+
+fn Game.take_a_fancy(edit self) {
+  var concerns = @farm.crops.keys().map(crop => Topic.thing(crop))
+  for job in @report.new_jobs {
+    concerns.extend([:verb(job.deed.verb), :thing(job.deed.thing)])
+  }
+
+  // The seed's first streams, one for each season, shuffle the jobs.
+  var rng = random.stream(@seed, Season.all.size + Int(@month))
+  @report.fancy = fancies.draw(concerns, edit rng)
+  if @report.fancy is some(topic) { @steward.think_of(topic, fancies.weight) }
 }

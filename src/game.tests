@@ -117,3 +117,14 @@ test "three vowels can get any job done, whatever is on his mind" {
     })
   }
 }
+
+test "a fancy is confessed before it can sway a reading" (seed: Int) {
+  var game = Game(seed)
+  while not game.is_over {
+    for topic, weight in game.steward.thoughts {
+      expect (weight == 6) == (game.report.fancy == topic)
+    }
+
+    _ = game.post("")
+  }
+}

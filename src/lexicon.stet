@@ -109,7 +109,7 @@ pub data Noun { thing: Thing, number: Number, text: Text }
 
 pub const nouns: List<Noun> = Thing.all.flat_map(thing => nouns_for(thing))
 
-fn nouns_for(thing: Thing) -> List<Noun> {
+pub fn nouns_for(thing: Thing) -> List<Noun> {
   plural = thing.plural else return [Noun { thing, number: :uncounted, text: thing.name }]
   [
     Noun { thing, number: :singular, text: thing.name },

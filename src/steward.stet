@@ -11,10 +11,10 @@ const fading = 2
 
 pub type Topic = verb(Verb) | thing(Thing)
 
-pub fn Topic.word(self) -> Str {
+pub fn Topic.spellings(self) -> List<Text> {
   match self {
-    :verb(verb) => verb.name
-    :thing(thing) => thing.name
+    :verb(verb) => [verb.name]
+    :thing(thing) => lexicon.nouns_for(thing).map(noun => noun.text)
   }
 }
 
