@@ -1,12 +1,17 @@
 // The player's writing desk. It answers each typed line with the text to print.
-import ./fancies
 import ./game { Game }
 import ./letter { Letter }
 import ./pages
+import ./reply { Reply }
 
-pub type Desk { game: Game, draft: Letter = Letter(), pub readonly is_closed: Bool = false }
+pub type Desk {
+  game: Game,
+  has_clerk: Bool,  // He reads out each of the steward's letters without being asked.
+  draft: Letter = Letter(),
+  pub readonly is_closed: Bool = false,
+}
 
-pub fn Desk.new(seed: Int) -> Desk { Desk { game: Game(seed) } }
+pub fn Desk.new(seed: Int, has_clerk: Bool = false) -> Desk { Desk { game: Game(seed), has_clerk } }
 
 pub fn Desk.greeting(self) -> Text {
   "{pages.introduction}\n\n{@news()}\n\n{pages.heading(@game)}"
@@ -20,8 +25,9 @@ pub fn Desk.answer(edit self, typed: [u8]) -> Text {
       "You lay down your pen."
     }
     ["help"] | ["?"] => pages.help
+    ["clerk"] => @clerk()
     ["second"] => pages.second_readings(@game.report.readings)
-    _ if @game.is_over => "The year is over. Type second or quit."
+    _ if @game.is_over => "The year is over. Type second, clerk or quit."
     [] => pages.draft(@draft)
     ["undo"] => {
       if @draft.strike() is none { return "There's nothing to strike out." }
@@ -42,8 +48,8 @@ fn Desk.send(edit self) -> Text {
 }
 
 fn Desk.news(self) -> Text {
-  report = @game.report
-  var lines = report.outcomes.map(outcome => outcome.remark) + report.new_jobs.map(job => job.news)
-  if report.fancy is some(topic) { lines.push("P.S. {fancies.confession(topic)}") }
-  lines.join("\n")
+  written = pages.from_steward(Reply(@game.report))
+  if @has_clerk { "{written}\n\n{@clerk()}" } else { written }
 }
+
+fn Desk.clerk(self) -> Text { pages.from_clerk(Reply(@game.report)) }

@@ -58,3 +58,11 @@ test "no line upsets the desk, or reaches the screen unescaped" (line: List<u8>)
   expect not session.answer(concat(["milk the ", line])).has(27)
   expect not session.answer(line).is_empty()
 }
+
+test "the clerk restores Hobb's vowels, on request or always" {
+  expect after(["milk the gOat", "send"])
+    .contains("\n  mlkd th gt, nd sld wht sh dd nt kck vr. (+2s)\n")
+  expect after(["milk the gOat", "send", "clerk"]).contains("\n  I milked the goat, and sold")
+  expect not Desk(1).greeting().contains("Dear Employer")
+  expect Desk(1, has_clerk: true).greeting().contains("Dear Employer")
+}

@@ -13,7 +13,7 @@ pub fn draw(concerns: [Topic], edit rng: random.Rng) -> Topic? {
   )
 }
 
-fn look_alikes(topic: Topic) -> List<Topic> {
+pub fn look_alikes(topic: Topic) -> List<Topic> {
   peers = match topic {
     :verb(_) => Verb.all.map(verb => Topic.verb(verb))
     :thing(_) => Thing.all.map(thing => Topic.thing(thing))

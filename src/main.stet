@@ -5,13 +5,14 @@ import ./desk { Desk }
 
 // Run a distant farm by letter, in a script without vowels.
 data Options {
-  seed: Int?,  // play year number N, which is the same each time
+  seed: Int?,   // play year number N, which is the same each time
+  clerk: Bool,  // have each of the steward's letters read out with its vowels
 }
 
 Options is cli.Cli { seed as "--seed N" }
 
 fn play(options: Options) {
-  var session = Desk(options.seed else Random.below(100_000)), input = io.stdin()
+  var session = Desk(options.seed else Random.below(100_000), options.clerk), input = io.stdin()
   Console.print("{session.greeting()}\n")
   while not session.is_closed and input.read_line() is some(line) {
     Console.print("{session.answer(line)}\n")

@@ -1,10 +1,12 @@
-// What the game prints in plain English.
+// What the game prints.
 import printf
 import unicode
+import unicode/wrapping
 import ./game { Game }
 import ./grammar { Order }
 import ./letter { Letter, Refusal }
 import ./lexicon { Verb }
+import ./reply { Reply }
 import ./script
 import ./steward { Choice, Interpretation }
 
@@ -16,7 +18,7 @@ pub const introduction: Text = """
 
   Type orders such as "mend the boat", and then "send". Small vowels fade on the
   way, but three CAPITAL ones get through in each letter: "mend the bOat".
-  Type "help" for the rest.
+  If Hobb's own letters defeat you, type "clerk". Type "help" for the rest.
   """
 
 pub const help: Text = """
@@ -27,6 +29,7 @@ pub const help: Text = """
     send      post the letter, and let a month go by
     undo      strike out the last order
     second    see Hobb's second-best reading of your last letter, and why it lost
+    clerk     have Hobb's last letter read out, with its vowels
     quit      leave the game
 
   Hobb keeps every consonant and every vowel that you send. He takes a word that's
@@ -42,6 +45,22 @@ pub fn heading(state: Game) -> Text { "=== {state.month.title}, in {state.month.
 // Lines up the columns, and indents the rows.
 fn columns(rows: [List<Text>]) -> Text {
   unicode.format_table(rows, []).lines().map(line => "  {line}").join("\n")
+}
+
+// Wraps each line as a paragraph. That also closes the gaps left by words such as "I" and "a".
+fn paragraphs(text: Str) -> Text {
+  text.lines()
+    .map(line => wrapping.at_spaces(line, 74.0, word => F64(word.size)))
+    .map(rows => "  {rows.join("\n    ")}")
+    .join("\n")
+}
+
+pub fn from_steward(written: Reply) -> Text {
+  "Hobb writes:\n{paragraphs(written.marks().utf8_lossy())}"
+}
+
+pub fn from_clerk(written: Reply) -> Text {
+  "Your clerk reads it out:\n{paragraphs(written.plain)}"
 }
 
 pub fn draft(unsent: Letter) -> Text {
