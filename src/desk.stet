@@ -2,7 +2,9 @@
 import ./game { Game }
 import ./letter { Letter }
 import ./pages
+import ./reference
 import ./reply { Reply }
+import ./script
 
 pub type Desk {
   game: Game,
@@ -25,6 +27,9 @@ pub fn Desk.answer(edit self, typed: [u8]) -> Text {
       "You lay down your pen."
     }
     ["help"] | ["?"] => pages.help
+    ["words"] => reference.dictionary()
+    ["words", ..] => look_up_each(typed)
+    ["farm"] => reference.ledger(@game)
     ["clerk"] => @clerk()
     ["second"] => pages.second_readings(@game.report.readings)
     _ if @game.is_over => "The year is over. Type second, clerk or quit."
@@ -39,6 +44,12 @@ pub fn Desk.answer(edit self, typed: [u8]) -> Text {
       pages.draft(@draft)
     }
   }
+}
+
+// Looks up each word after the command, as it would reach the page.
+fn look_up_each(typed: [u8]) -> Text {
+  asked = typed.words().list()
+  asked[1..].map(word => reference.look_up(script.ink(word).utf8_lossy())).join("\n")
 }
 
 fn Desk.send(edit self) -> Text {

@@ -16,8 +16,10 @@ test "the draft shows only what will reach Hobb" {
 }
 
 test "a refusal says what's wrong" {
-  expect after(["tickle the goat"]) == "Not written: Hobb knows no verb like \"tckl\"."
-  expect after(["milk the zebra"]) == "Not written: Hobb knows no thing like \"zbr\"."
+  expect after(["tickle the goat"])
+    == "Not written: Hobb knows no verb like \"tckl\". Type words for a list."
+  expect after(["milk the zebra"])
+    == "Not written: Hobb knows no thing like \"zbr\". Type words for a list."
   expect after(["milk old goat"]) == "Not written: before \"gt\", Hobb can make nothing of \"ld\"."
   expect after(["milk"]) == "Not written: an order is a verb and a thing, as in \"mend the boat\"."
   expect after(["MILK THE GOAT"])
@@ -65,4 +67,9 @@ test "the clerk restores Hobb's vowels, on request or always" {
   expect after(["milk the gOat", "send", "clerk"]).contains("\n  I milked the goat, and sold")
   expect not Desk(1).greeting().contains("Dear Employer")
   expect Desk(1, has_clerk: true).greeting().contains("Dear Employer")
+}
+
+test "a word is looked up as it would reach the page" {
+  expect after(["words goat"]).contains("gate")
+  expect after(["Words gOat"]) == "\"got\" could be:\n  goat  spring  beast"
 }

@@ -28,6 +28,8 @@ pub const help: Text = """
 
     send      post the letter, and let a month go by
     undo      strike out the last order
+    words     list Hobb's words; "words boat" shows what looks like a boat
+    farm      see the purse, the crops, the jobs and what's on Hobb's mind
     second    see Hobb's second-best reading of your last letter, and why it lost
     clerk     have Hobb's last letter read out, with its vowels
     quit      leave the game
@@ -43,12 +45,12 @@ pub const help: Text = """
 pub fn heading(state: Game) -> Text { "=== {state.month.title}, in {state.month.season.name} ===" }
 
 // Lines up the columns, and indents the rows.
-fn columns(rows: [List<Text>]) -> Text {
+pub fn columns(rows: [List<Text>]) -> Text {
   unicode.format_table(rows, []).lines().map(line => "  {line}").join("\n")
 }
 
 // Wraps each line as a paragraph. That also closes the gaps left by words such as "I" and "a".
-fn paragraphs(text: Str) -> Text {
+pub fn paragraphs(text: Str) -> Text {
   text.lines()
     .map(line => wrapping.at_spaces(line, 74.0, word => F64(word.size)))
     .map(rows => "  {rows.join("\n    ")}")
@@ -92,15 +94,15 @@ fn why_unreadable(order: Order) -> Text {
   verb = order.words[0]
   noun = order.words[order.words.size - 1]
   if not Verb.all.any(known => script.fits(verb, known.name)) {
-    "Hobb knows no verb like {quoted(verb)}"
+    "Hobb knows no verb like {quoted(verb)}. Type words for a list"
   } else if not lexicon.nouns.any(known => script.fits(noun, known.text)) {
-    "Hobb knows no thing like {quoted(noun)}"
+    "Hobb knows no thing like {quoted(noun)}. Type words for a list"
   } else {
     "before {quoted(noun)}, Hobb can make nothing of {quoted(order.words[1])}"
   }
 }
 
-fn quoted(marks: Str) -> Text { "\"{printf.replace_control_chars(marks)}\"" }
+pub fn quoted(marks: Str) -> Text { "\"{printf.replace_control_chars(marks)}\"" }
 
 pub fn readings(found: [Interpretation]) -> Text {
   if found.is_empty() { return "Hobb holds your blank page up to the light." }

@@ -1,0 +1,25 @@
+import ./letter { Letter }
+
+test "the dictionary groups words that look alike" {
+  expect dictionary().contains("mend/mind")
+  expect dictionary().contains("bait/bat/beet/boat/boot")
+}
+
+test "looking marks up gives each word's season and sense" {
+  expect look_up("gt") == "\"gt\" could be:\n  gate  autumn  building\n  goat  spring  beast"
+  expect look_up("mlk") == "\"mlk\" could be:\n  milk  no season  verb, makes sense with: beast"
+  expect look_up("zbr") == "Hobb knows no verb or thing like \"zbr\"."
+}
+
+test "the ledger has the crops, the jobs and all that's on Hobb's mind" {
+  var state = Game(1), sent = Letter()
+  sent.write("sOw bEEts")
+  state.send(sent)
+
+  page = ledger(state)
+  expect page.contains("Purse: 9s.") and page.contains("Crops: beets (growing).")
+  expect page.contains("Last chance: The gate is off its hinges.")
+  for topic, weight in state.steward.thoughts {
+    expect page.words().list().join(" ").contains("{topic.spellings()[0]} {weight}")
+  }
+}
