@@ -16,7 +16,7 @@ pub type Desk {
 pub fn Desk.new(seed: Int, has_clerk: Bool = false) -> Desk { Desk { game: Game(seed), has_clerk } }
 
 pub fn Desk.greeting(self) -> Text {
-  "{pages.introduction}\n\n{@news()}\n\n{pages.heading(@game)}"
+  "{pages.introduction}\n\n{@news()}\n\n{pages.outlook(@game)}"
 }
 
 pub fn Desk.answer(edit self, typed: [u8]) -> Text {
@@ -32,7 +32,7 @@ pub fn Desk.answer(edit self, typed: [u8]) -> Text {
     ["farm"] => reference.ledger(@game)
     ["clerk"] => @clerk()
     ["second"] => pages.second_readings(@game.report.readings)
-    _ if @game.is_over => "The year is over. Type second, clerk or quit."
+    _ if @game.is_over => "The year is over. {pages.after_the_end}"
     [] => pages.draft(@draft)
     ["undo"] => {
       if @draft.strike() is none { return "There's nothing to strike out." }
@@ -54,8 +54,7 @@ fn look_up_each(typed: [u8]) -> Text {
 
 fn Desk.send(edit self) -> Text {
   @game.send(replace(edit @draft, Letter()))
-  next = if @game.is_over { "The year is over." } else { pages.heading(@game) }
-  "{pages.readings(@game.report.readings)}\n\n{@news()}\n\n{next}"
+  "{pages.readings(@game.report.readings)}\n\n{@news()}\n\n{pages.outlook(@game)}"
 }
 
 fn Desk.news(self) -> Text {

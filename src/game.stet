@@ -12,6 +12,10 @@ import ./steward { Circumstances, Interpretation, Topic }
 // What he has just handled, and what's waiting to be done, are lightly on his mind.
 const passing_thought = 2
 
+// What the purse has to hold after February, to keep the farm and to do it in style.
+pub const rent = 150
+pub const fortune = 200
+
 pub table Month | title: Str  | season: Season {
   march         | "March"     | :spring
   april         | "April"     | :spring
@@ -52,6 +56,19 @@ pub fn Game.new(seed: Int) -> Game {
   var game = Game { seed }
   game.begin(:march)
   game
+}
+
+pub type Ending = evicted | rent_paid | triumph
+
+pub fn Game.ending(self) -> Ending? {
+  if not @is_over { return none }
+  if @farm.purse >= fortune {
+    :triumph
+  } else if @farm.purse >= rent {
+    :rent_paid
+  } else {
+    :evicted
+  }
 }
 
 // He reads the whole letter before he does any of it, so one order can't color the next.

@@ -128,3 +128,28 @@ test "a fancy is confessed before it can sway a reading" (seed: Int) {
     _ = game.post("")
   }
 }
+
+test "the year's ending goes by the purse" {
+  (purse, ending) = each(
+    (149, Ending.evicted),
+    (150, Ending.rent_paid),
+    (199, Ending.rent_paid),
+    (200, Ending.triumph),
+  )
+
+  var game = quiet(:february)
+  game.farm.enter_in_books(Outcome { remark: "", shillings: purse - game.farm.purse })
+  expect game.ending() is none
+  _ = game.post("")
+  expect game.ending() == ending
+}
+
+test "every shilling that comes or goes is in his report" (seed: Int, months: List<[Deed; 4]>) {
+  var game = Game(seed)
+  for deeds in months.first_items(12) {
+    before = game.farm.purse
+    report = game.post(deeds.map(deed => "{deed.verb.name} {deed.thing.name}").join(","))
+    expect report.readings.size == 4
+    expect game.farm.purse == before + report.outcomes.sum(outcome => outcome.shillings)
+  }
+}

@@ -2,10 +2,12 @@
 import printf
 import unicode
 import unicode/wrapping
-import ./game { Game }
+import ./farm
+import ./game { Ending, Game }
+import ./jobs
 import ./grammar { Order }
 import ./letter { Letter, Refusal }
-import ./lexicon { Verb }
+import ./lexicon { Season, Verb }
 import ./reply { Reply }
 import ./script
 import ./steward { Choice, Interpretation }
@@ -14,7 +16,8 @@ pub const introduction: Text = """
   LETTERS WITHOUT VOWELS
 
   You run a distant farm by post, and the post has no vowels. Boat, beet and bat
-  all reach Hobb, your steward, as "bt", and he has to guess.
+  all reach Hobb, your steward, as "bt", and he has to guess. You have twelve
+  letters, from March to February, in which to raise {game.rent} shillings for the rent.
 
   Type orders such as "mend the boat", and then "send". Small vowels fade on the
   way, but three CAPITAL ones get through in each letter: "mend the bOat".
@@ -40,9 +43,38 @@ pub const help: Text = """
     2         for each word that's in season
     2 to 6    for each word that's on his mind
   A tie goes to whichever comes first in the dictionary.
+
+  Each job that he writes about earns {jobs.reward}s, or costs {jobs.penalty}s if it waits out two letters.
+  A crop is sown ({farm.seed_price}s), reaped and sold ({farm.crop_price}s, with {farm.weeding_bonus}s more if it was weeded and {farm.winter_bonus}s
+  more in winter). The goat's milk brings {farm.milk_price}s a month, and the sheep's wool {farm.wool_price}s.
   """
 
-pub fn heading(state: Game) -> Text { "=== {state.month.title}, in {state.month.season.name} ===" }
+// What follows the steward's letter: the month ahead, or how the year has ended.
+pub fn outlook(state: Game) -> Text {
+  money = "Purse {state.farm.purse}s, rent {game.rent}s"
+  if state.ending() is some(ending) {
+    return "=== Rent day. {money} ===\n{paragraphs(farewell(ending))}\n"
+      + "That was year {state.seed}, which --seed {state.seed} plays again. {after_the_end}"
+  }
+
+  season = state.month.season
+  "=== {state.month.title}, in {season.name}. {money} ===\n{almanac(season)}"
+}
+
+pub const after_the_end: Text = "Type second, clerk or quit."
+
+table almanac(season: Season) -> Str {
+  :spring => "Time to sow beets, beans, corn, leeks and onions. Your orders?"
+  :summer => "Time to weed the crops and shear the sheep. Your orders?"
+  :autumn => "Time to reap, before December's frost. Your orders?"
+  :winter => "Time to sell the harvest, before the rent falls due. Your orders?"
+}
+
+table farewell(ending: Ending) -> Str {
+  :evicted   => "The farm is lost. Hobb asks you for a reference, and you write that he is \"grt\". He has it framed, and tells everyone that he is a grate."
+  :rent_paid => "The farm is yours for another year. You write to Hobb that he has earned a \"rst\". He thanks you for the roast."
+  :triumph   => "The rent is paid, with a fortune to spare. You write to Hobb that he shall have a \"rs\". He wears the rose to church, and you keep the raise."
+}
 
 // Lines up the columns, and indents the rows.
 pub fn columns(rows: [List<Text>]) -> Text {
