@@ -21,7 +21,8 @@ test "a refusal says what's wrong" {
   expect after(["milk the zebra"])
     == "Not written: Hobb knows no thing like \"zbr\". Type words for a list."
   expect after(["milk old goat"]) == "Not written: before \"gt\", Hobb can make nothing of \"ld\"."
-  expect after(["milk"]) == "Not written: an order is a verb and a thing, as in \"mend the boat\"."
+  expect after(["milk"])
+    == "Not written: an order is a verb and a thing, as in \"mend the boat, sow beets\"."
   expect after(["MILK THE GOAT"])
     == "Not written: that takes 4 capital vowels, and you have 3 left."
   expect after(["undo"]) == "There's nothing to strike out."

@@ -31,8 +31,8 @@ pub table Month | title: Str  | season: Season {
   february      | "February"  | :winter
 }
 
-// A job can be done in the month that it turns up, or in the next.
-pub data OpenJob { job: Job, is_last_chance: Bool = false }
+// A job can be done in the month that it turns up, or in the next if the year has one.
+pub data OpenJob { job: Job, is_last_chance: Bool }
 
 // What the steward has to tell: how he read the last letter, what came of it, and what's new.
 pub data Report {
@@ -88,10 +88,8 @@ pub fn Game.send(edit self, sent: Letter) {
   @steward.let_thoughts_fade()
   for found in readings { @carry_out(found.best.reading) }
 
-  next = Month.all.get(Int(@month) + 1)
-  @is_over = next is none
   @age_jobs()
-  if next is some(month) { @begin(month) }
+  if Month.all.get(Int(@month) + 1) is some(next) { @begin(next) } else { @is_over = true }
 }
 
 fn Game.carry_out(edit self, reading: Reading) {
@@ -117,7 +115,7 @@ fn Game.record(edit self, take outcome: Outcome) {
 
 fn Game.age_jobs(edit self) {
   for open in replace(edit @open_jobs, []) {
-    if open.is_last_chance or @is_over {
+    if open.is_last_chance {
       @record(Outcome { remark: open.job.regret, shillings: -jobs.penalty })
     } else {
       @open_jobs.push(OpenJob { job: open.job, is_last_chance: true })
@@ -135,7 +133,10 @@ fn Game.begin(edit self, month: Month) {
   // A job for something that has been sold never turns up, and no other takes its place.
   drawn = jobs.draw(@seed, month.season, Int(month) % 3)
   @report.new_jobs = drawn.filter(job => not @farm.has_sold(job.deed.thing))
-  for job in @report.new_jobs { @open_jobs.push(OpenJob { job }) }
+  for job in @report.new_jobs {
+    @open_jobs.push(OpenJob { job, is_last_chance: month == :february })
+  }
+
   for open in @open_jobs {
     @steward.think_of(:thing(open.job.deed.thing), passing_thought)
   }

@@ -153,3 +153,9 @@ test "every shilling that comes or goes is in his report" (seed: Int, months: Li
     expect game.farm.purse == before + report.outcomes.sum(outcome => outcome.shillings)
   }
 }
+
+test "in February every job is on its last chance" {
+  var game = Game(1)
+  game.wait_until(:february)
+  expect game.open_jobs.map(open => open.is_last_chance) == [true, true, true, true]
+}

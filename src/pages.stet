@@ -26,8 +26,9 @@ pub const introduction: Text = """
 
 pub const help: Text = """
   An order is a verb and a thing: "milk the goat", "sow beets", "sell some meal".
-  A letter holds four orders, and three vowels. Write a vowel as a CAPITAL to
-  smuggle it: "milk the gOat" arrives as "mlk th got". Y is a consonant.
+  Put each on its own line, or commas between them. A letter holds four orders,
+  and three vowels. Write a vowel as a CAPITAL to smuggle it: "milk the gOat"
+  arrives as "mlk th got". Y is a consonant.
 
     send      post the letter, and let a month go by
     undo      strike out the last order
@@ -42,9 +43,9 @@ pub const help: Text = """
     3         if it makes sense
     2         for each word that's in season
     2 to 6    for each word that's on his mind
-  A tie goes to whichever comes first in the dictionary.
+  A tie goes to whichever comes first in the alphabet.
 
-  Each job that he writes about earns {jobs.reward}s, or costs {jobs.penalty}s if it waits out two letters.
+  Each job that he marks with * earns {jobs.reward}s, or costs {jobs.penalty}s if it waits out two letters.
   A crop is sown ({farm.seed_price}s), reaped and sold ({farm.crop_price}s, with {farm.weeding_bonus}s more if it was weeded and {farm.winter_bonus}s
   more in winter). The goat's milk brings {farm.milk_price}s a month, and the sheep's wool {farm.wool_price}s.
   """
@@ -120,7 +121,7 @@ pub fn refusal(reason: Refusal) -> Text {
 
 fn why_unreadable(order: Order) -> Text {
   if order.words.size is not 2 | 3 {
-    return "an order is a verb and a thing, as in \"mend the boat\""
+    return "an order is a verb and a thing, as in \"mend the boat, sow beets\""
   }
 
   verb = order.words[0]

@@ -13,7 +13,7 @@ pub fn Reply.new(report: Report) -> Reply {
   var reply = Reply {}
   reply.add("Dear Employer,")
   for outcome in report.outcomes { reply.add(with_money(outcome)) }
-  for job in report.new_jobs { reply.add_about(:thing(job.deed.thing), job.news) }
+  for job in report.new_jobs { reply.add_about(:thing(job.deed.thing), "* {job.news}") }
   reply.add("Your faithful servant, Hobb")
   if report.fancy is some(topic) { reply.add_about(topic, "P.S. {fancies.confession(topic)}") }
   reply

@@ -11,8 +11,8 @@ test "he writes without vowels, but for one in each word that matters" {
   expect reply.marks().utf8_lossy().lines() == [
     "Dr mplyr,",
     " sld th bt. (+2s)",
-    "Th got s bt t kd, nd smbdy shld mnd hr.",
-    "Th gte s ff ts hngs. Shll  mnd t?",
+    "* Th got s bt t kd, nd smbdy shld mnd hr.",
+    "* Th gte s ff ts hngs. Shll  mnd t?",
     "Yr fthfl srvnt, Hbb",
     "P.S.  m tld  pant lk  Dtchmn.",
   ]

@@ -63,7 +63,7 @@ spec fn is_as_good(a: Appeal, b: Appeal) -> Bool {
       and a.sense + a.season + a.mind >= b.sense + b.season + b.mind)
 }
 
-// A tie goes to the reading that comes first in the dictionary.
+// A tie goes to the reading that comes first in the alphabet.
 fn favorite(choices: [Choice]) -> Choice? {
   claim (result is none) == choices.is_empty()
   claim if result is some(chosen) {

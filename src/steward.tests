@@ -45,7 +45,7 @@ test "a word that's spelled out is taken as it stands" {
   expect steward.top_two("sll th bat") == ("sell the bat", "sell the boat")
 }
 
-test "a tie goes to the dictionary" {
+test "a tie goes by the alphabet" {
   expect in_season(:spring).top_two("mend th bt") == ("mend the boat", "mend the boot")
 }
 
