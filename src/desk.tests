@@ -1,3 +1,5 @@
+import ./grammar
+
 // Types the lines, and returns the answer to the last.
 fn Desk.say(edit self, lines: [Str]) -> Text {
   var answer = ""
@@ -73,4 +75,19 @@ test "the clerk restores Hobb's vowels, on request or always" {
 test "a word is looked up as it would reach the page" {
   expect after(["words goat"]).contains("gate")
   expect after(["Words gOat"]) == "\"got\" could be:\n  goat  spring  beast"
+}
+
+test "two players who mean different things by the same marks see the same year" (
+  seed: Int,
+  deeds: [grammar.Deed; 12],
+) {
+  var first = Desk(seed), second = Desk(seed)
+  for deed in deeds {
+    meant = "{deed.verb.name} the {deed.thing.name}"
+    nonsense = meant.replace("a", "u").replace("e", "oi").replace("o", "")
+    expect first.answer(meant) == second.answer(nonsense)
+    for command in ["send", "second", "farm"] {
+      expect first.answer(command) == second.answer(command)
+    }
+  }
 }

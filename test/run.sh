@@ -1,5 +1,29 @@
 #!/bin/sh
-# Tries the built program, $PROGRAM.
+# Plays the built program, $PROGRAM. It runs in an empty folder.
 set -eu
 
-printf 'mend the bOAt\nsend\n' | "$PROGRAM" | grep -qF 'mnd th boat  ->  mend the boat'
+expect_text() {
+  grep -qF -- "$2" "$1" || { echo "expected '$2' in $1, but got: $(head -c 4000 "$1")"; exit 1; }
+}
+
+# The README's example.
+printf 'mend the gate, mEnd the nets\nsend\nsecond\n' | "$PROGRAM" --seed 7 > out
+expect_text out 'mnd th gt    ->  mind the goat'
+expect_text out 'second:  mend the gate'
+
+# A whole year, which its seed repeats.
+for _ in 1 2 3 4 5 6 7 8 9 10 11 12; do printf 'milk the gOat\nsend\n'; done > year
+"$PROGRAM" --seed 7 < year > first
+"$PROGRAM" --seed 7 < year > again
+cmp first again
+expect_text first 'The farm is lost.'
+
+# Huge lines and bytes that aren't text are refused, and play goes on.
+{
+  head -c 10000000 /dev/zero | tr '\0' 'b'
+  printf ' gt\n'
+  yes 'mlk gt,' | head -n 1000000 | tr -d '\n'
+  printf '\nmilk \377\000\nmilk the goat\n'
+} | "$PROGRAM" > out
+[ "$(grep -c '^Not written' out)" = 3 ]
+expect_text out '1. mlk th gt'
