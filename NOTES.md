@@ -12,3 +12,19 @@
 4. He acts on his best reading, and the second-best that he shows me really is the runner-up. Asking for it changes nothing.
 5. No letter, mine or his, carries more than three vowels.
 6. The game is fair: with well-spent vowels I can get any job that he asks about done, and pay the rent.
+
+## Other rules that a player would notice
+- An order is a verb and a thing, with or without a determiner that agrees with it. Marks that make no such sentence are refused at the desk, with the rest of their line, and cost nothing.
+- Y is a consonant. A word with no consonants, such as "a", vanishes.
+- A verb or noun that's spelled out in full outranks any score. Otherwise no vowel could tell `bat` from boat.
+- The second-best reading differs in its verb or its thing, and not just in number or determiner.
+- He reads a whole letter before he does any of it.
+- Each month's fancy, which he confesses in a postscript, weighs 6, then 4, then 2. A thing that he handled last month, or whose job is open, weighs 2. Weights for one word don't add up.
+- His fancy is a look-alike of a word in that month's new jobs, or of one of the farm's crops.
+- He spends his own vowels on the thing in each new job, and on his fancy.
+- Two jobs turn up each month. One can wait for two letters, but not past February. A job for something that's been sold goes away, with no reward or penalty.
+- Crops are sown in spring, weeded in summer and reaped in autumn. December's frost takes the rest. Sheep are shorn once, in summer.
+- Beasts cost 6s and gear 4s, and they sell for half. He buys neither on credit, but other costs can take the purse below nothing.
+- An order that's neither a job nor farm work is attempted anyway, and costs from 0s to 3s.
+- Only the purse counts on rent day: 150s keeps the farm, and 200s is a triumph.
+- A game isn't saved. It ends with `quit`, or at the end of the input.
