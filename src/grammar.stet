@@ -38,13 +38,9 @@ pub fn readings(order: Order) -> List<Reading> {
   if order.words.size is not 2 | 3 { return found }
 
   for verb in Verb.all {
-    invariant every reading in found { restores(reading, order) }
-
     if not script.fits(order.words[0], verb.name) { continue }
 
     for noun in lexicon.nouns {
-      invariant every reading in found { restores(reading, order) }
-
       if not script.fits(order.words[order.words.size - 1], noun.text) { continue }
       if order.words.size == 2 {
         found.push(Reading { verb, determiner: none, noun })

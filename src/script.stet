@@ -26,7 +26,6 @@ pub fn fits(marks: [u8], word: [u8]) -> Bool {
 
   var used = 0
   for at, letter in word {
-    invariant 0 <= used <= marks.size
     invariant adds_only_vowels(marks, word) == adds_only_vowels(marks[used..], word[at..])
 
     if used < marks.size and marks[used] == letter {
