@@ -15,52 +15,98 @@ pub data Deed { verb: Verb, thing: Thing }
 
 pub data Reading { verb: Verb, determiner: Determiner?, noun: Noun }
 
-pub fn Reading.deed(self) -> Deed { Deed { verb: @verb, thing: @noun.thing } }
+pub fn Reading.deed(self) -> Deed {
+  claim result.verb == @verb and result.thing == @noun.thing
+
+  Deed { verb: @verb, thing: @noun.thing }
+}
 
 pub fn Reading.words(self) -> List<Text> {
   determiner = @determiner else return [@verb.name, @noun.text]
   [@verb.name, determiner.text, @noun.text]
 }
 
-pub fn Reading.text(self) -> Text { @words().join(" ") }
+pub fn Reading.text(self) -> Text {
+  claim result == match @determiner {
+    some(determiner) => "{@verb.name} {determiner.text} {@noun.text}"
+    none => "{@verb.name} {@noun.text}"
+  }
+
+  @words().join(" ")
+}
+
+// The noun is one that he knows, and any determiner agrees with it.
+pub spec fn is_grammatical(reading: Reading) -> Bool {
+  lexicon.nouns.has(reading.noun)
+    and if reading.determiner is some(determiner) {
+      determiner.agrees_with.has(reading.noun.number)
+    }
+}
 
 // Word for word, the reading has exactly the order's consonants, and all of its vowels.
 pub spec fn restores(reading: Reading, order: Order) -> Bool {
-  words = reading.words()
-  words.size == order.words.size
-    and every at in 0..words.size { script.is_faithful(order.words[at], words[at]) }
+  words = order.words
+  words.size == (if reading.determiner is none { 2 } else { 3 })
+    and script.is_faithful(words[0], reading.verb.name)
+    and script.is_faithful(words[words.size - 1], reading.noun.text)
+    and if reading.determiner is some(determiner) { script.is_faithful(words[1], determiner.text) }
+}
+
+pub spec fn could_mean(order: Order, reading: Reading) -> Bool {
+  is_grammatical(reading) and restores(reading, order)
 }
 
 pub fn readings(order: Order) -> List<Reading> {
-  claim every reading in result { restores(reading, order) }
+  // He finds every sentence that the marks could mean, and no other.
+  claim every reading in result { could_mean(order, reading) }
+  claim every reading: Reading {
+    if could_mean(order, reading) { result.has(reading) }
+  }
 
   var found = List<Reading>()
   if order.words.size is not 2 | 3 { return found }
 
-  for verb in Verb.all {
+  for verbs_done, verb in Verb.all {
+    invariant every reading: Reading {
+      if could_mean(order, reading) and Verb.all[..verbs_done].has(reading.verb) {
+        found.has(reading)
+      }
+    }
+
     if not script.fits(order.words[0], verb.name) { continue }
 
-    for noun in lexicon.nouns {
-      if not script.fits(order.words[order.words.size - 1], noun.text) { continue }
-      if order.words.size == 2 {
-        found.push(Reading { verb, determiner: none, noun })
-      } else if determiner_for(order.words[1], noun) is some(determiner) {
-        found.push(Reading { verb, determiner, noun })
+    spec earlier = found
+    for nouns_done, noun in lexicon.nouns {
+      invariant every reading in earlier { found.has(reading) }
+      invariant every reading: Reading {
+        if could_mean(order, reading)
+            and reading.verb == verb
+            and lexicon.nouns[..nouns_done].has(reading.noun) {
+          found.has(reading)
+        }
       }
+
+      if not script.fits(order.words[order.words.size - 1], noun.text) { continue }
+      found.append(determiners_for(order, noun)
+        .map(determiner => Reading { verb, determiner, noun }))
     }
   }
 
   found
 }
 
-fn determiner_for(marks: Str, noun: Noun) -> Determiner? {
-  claim if result is some(determiner) { script.is_faithful(marks, determiner.text) }
-
-  for determiner in Determiner.all {
-    if script.fits(marks, determiner.text) and determiner.agrees_with.has(noun.number) {
-      return determiner
-    }
+// What could stand between the verb and this noun.
+fn determiners_for(order: Order, noun: Noun) -> List<Determiner?> {
+  claim result.has(none) == (order.words.size != 3)
+  claim every determiner: Determiner {
+    result.has(determiner)
+      == (order.words.size == 3
+        and script.is_faithful(order.words[1], determiner.text)
+        and determiner.agrees_with.has(noun.number))
   }
 
-  none
+  [_, marks, _] = order.words else return [none]
+  Determiner.all
+    .filter(small => script.fits(marks, small.text) and small.agrees_with.has(noun.number))
+    .map(small => some(small))
 }

@@ -1,3 +1,5 @@
+import ./model { ways_to_write }
+
 fn read_all(marks: Str) -> List<Text> { readings(Order(marks)).map(reading => reading.text()) }
 
 test "every verb that fits goes with every noun that fits" {
@@ -29,6 +31,35 @@ test "any verb and noun can be read back from their consonants" {
       sentence = "{verb.name} the {noun.text}"
       expect read_all(script.ink(sentence).utf8_lossy()).has(sentence)
     }
+  }
+}
+
+fn expect_every_way_is_read(sentence: Text, ways: [Text]) {
+  for marks in ways {
+    found = read_all(marks)
+    expect found.has(sentence)
+    expect found.sorted() == model.sentences(marks).map(modeled => modeled.text).sorted()
+  }
+}
+
+test "every noun is found after each small word or none, whichever vowels are smuggled" {
+  for name in model.names {
+    for phrase in name.small_words.map(small => "{small} {name.noun}") + [name.noun] {
+      expect_every_way_is_read("milk {phrase}", ways_to_write("mlk {phrase}"))
+    }
+  }
+}
+
+test "every verb is found, whichever vowels are smuggled" {
+  sentence = "{each(Verb.all).name} {each("bait", "our onions")}"
+  expect_every_way_is_read(sentence, ways_to_write(sentence))
+}
+
+test "no noun is read after a small word that disagrees with it" {
+  small: Text = each(Determiner.all).text
+  for name in model.names {
+    marks = "milk {small} {name.noun}"
+    expect read_all(marks).sorted() == model.sentences(marks).map(modeled => modeled.text).sorted()
   }
 }
 

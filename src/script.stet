@@ -22,7 +22,10 @@ pub fn ink(typed: [u8]) -> List<u8> {
 // Whether the word can be made from the marks by adding vowels, and in no other way.
 pub fn fits(marks: [u8], word: [u8]) -> Bool {
   claim result == adds_only_vowels(marks, word)
-  claim if result { is_faithful(marks, word) } by { adding_vowels_is_faithful(marks, word) }
+  claim result == is_faithful(marks, word) by {
+    adding_vowels_is_faithful(marks, word)
+    faithful_adds_only_vowels(marks, word)
+  }
 
   var used = 0
   for at, letter in word {
@@ -69,5 +72,29 @@ proof fn adding_vowels_is_faithful(marks: [u8], word: [u8]) {
   if word.size > 0 {
     adding_vowels_is_faithful(marks, word[1..])
     if marks.size > 0 { adding_vowels_is_faithful(marks[1..], word[1..]) }
+  }
+}
+
+// Matching each mark as early as it can be never misses a word that a later match would find.
+proof fn faithful_adds_only_vowels(marks: [u8], word: [u8]) {
+  claim if is_faithful(marks, word) { adds_only_vowels(marks, word) }
+
+  if word.size > 0 {
+    faithful_adds_only_vowels(marks, word[1..])
+    if marks.size > 0 {
+      faithful_adds_only_vowels(marks[1..], word[1..])
+      first_vowel_can_fade(marks, word[1..])
+    }
+  }
+}
+
+proof fn first_vowel_can_fade(marks: [u8], word: [u8]) {
+  claim if marks.size > 0 and is_small_vowel(marks[0]) and adds_only_vowels(marks, word) {
+    adds_only_vowels(marks[1..], word)
+  }
+
+  if marks.size > 0 and word.size > 0 {
+    first_vowel_can_fade(marks, word[1..])
+    first_vowel_can_fade(marks[1..], word[1..])
   }
 }

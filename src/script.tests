@@ -1,3 +1,5 @@
+import ./model { ways_to_write }
+
 test "boat, beet and bat all look alike" {
   word = each("boat", "beet", "bat")
   expect ink(word) == "bt".bytes
@@ -20,17 +22,6 @@ test "a smuggled vowel keeps its place among the consonants" {
 
 test "no consonant is added, dropped or moved" {
   expect not fits(each("b", "bts", "tb", "btt", ""), "boat")
-}
-
-// Every way to write a word, with each of its vowels either kept or dropped.
-fn ways_to_write(word: Str) -> List<Text> {
-  var ways: List<Text> = [""]
-  for letter in word.chars {
-    kept = ways.map(way => "{way}{letter}")
-    ways = if "aeiou".contains("{letter}") { ways + kept } else { kept }
-  }
-
-  ways
 }
 
 fn short_words() -> List<Text> {
