@@ -16,7 +16,7 @@
 ## Other rules that a player would notice
 - An order is a verb and a thing, with or without a determiner that agrees with it. Marks that make no such sentence are refused at the desk, with the rest of their line, and cost nothing.
 - Y is a consonant. A word with no consonants, such as "a", vanishes.
-- A verb or noun that's spelled out in full outranks any score. Otherwise no vowel could tell `bat` from boat.
+- A verb or noun that's spelled out in full outranks any score. Otherwise no vowel could tell `bat` from boat. Agreement still comes first, so `sm bat` is some bait.
 - The second-best reading differs in its verb or its thing, and not just in number or determiner.
 - He reads a whole letter before he does any of it.
 - Each month's fancy, which he confesses in a postscript, weighs 6, then 4, then 2. A thing that he handled last month, or whose job is open, weighs 2. Weights for one word don't add up.

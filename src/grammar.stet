@@ -27,12 +27,15 @@ pub fn Reading.words(self) -> List<Text> {
 }
 
 pub fn Reading.text(self) -> Text {
-  claim result == match @determiner {
-    some(determiner) => "{@verb.name} {determiner.text} {@noun.text}"
-    none => "{@verb.name} {@noun.text}"
-  }
+  claim result == sentence_of(self)
 
   @words().join(" ")
+}
+
+pub spec fn sentence_of(reading: Reading) -> [u8] {
+  verb = reading.verb.name.bytes
+  determiner = reading.determiner else return verb + " " + reading.noun.text
+  verb + " " + determiner.text + " " + reading.noun.text
 }
 
 // The noun is one that he knows, and any determiner agrees with it.
@@ -56,12 +59,18 @@ pub spec fn could_mean(order: Order, reading: Reading) -> Bool {
   is_grammatical(reading) and restores(reading, order)
 }
 
+pub spec fn is_readable(order: Order) -> Bool {
+  any reading: Reading { could_mean(order, reading) }
+}
+
 pub fn readings(order: Order) -> List<Reading> {
   // He finds every sentence that the marks could mean, and no other.
   claim every reading in result { could_mean(order, reading) }
   claim every reading: Reading {
     if could_mean(order, reading) { result.has(reading) }
   }
+
+  claim result.is_empty() == not is_readable(order)
 
   var found = List<Reading>()
   if order.words.size is not 2 | 3 { return found }

@@ -1,6 +1,8 @@
 // A slow, plain steward, written from the `help` page and NOTES.md. It shares only the tables of
 // verbs and things with the real one, so that one slip can't change both.
+import random
 import ./lexicon { Thing, Verb }
+import ./steward { Circumstances }
 
 // Every way to write the text, with each of its vowels either kept or dropped.
 pub fn ways_to_write(text: Str) -> List<Text> {
@@ -27,6 +29,14 @@ fn names_of(thing: Thing) -> List<Name> {
     Name { thing, noun: thing.name, small_words: ["the", "my", "our", "this", "that", "one"] },
     Name { thing, noun: plural, small_words: ["the", "my", "our", "these", "some"] },
   ]
+}
+
+// Any sentence that he knows, in plain English.
+pub fn draw_sentence(edit rng: random.Rng) -> Text {
+  verb = Verb.all[rng.below(Verb.all.size)]
+  name = names[rng.below(names.size)]
+  small = name.small_words.get(rng.below(8)) else return "{verb.name} {name.noun}"
+  "{verb.name} {small} {name.noun}"
 }
 
 // The ways to write each word that he knows.
@@ -59,4 +69,35 @@ pub fn sentences(marks: Str) -> List<Sentence> {
   }
 
   found
+}
+
+pub data Scored { sentence: Sentence, in_full: Int, sense: Int, season: Int, mind: Int }
+
+pub fn Scored.total(self) -> Int { @sense + @season + @mind }
+
+fn scored(reader: Circumstances, marks: Str, sentence: Sentence) -> Scored {
+  var found = Scored { sentence, in_full: 0, sense: 0, season: 0, mind: 0 }
+  if marks.starts_with("{sentence.verb.name} ") { found.in_full += 1 }
+  if marks.ends_with(" {sentence.noun}") { found.in_full += 1 }
+  if sentence.verb.suits.has(sentence.thing.kind) { found.sense = 3 }
+  if sentence.verb.season == reader.season { found.season += 2 }
+  if sentence.thing.season == reader.season { found.season += 2 }
+  for topic, weight in reader.thoughts {
+    if topic == :verb(sentence.verb) or topic == :thing(sentence.thing) { found.mind += weight }
+  }
+
+  found
+}
+
+// His best reading, and the best that would have him do something else.
+pub fn top_two(reader: Circumstances, marks: Str) -> (Scored, Scored?) {
+  ranked = sentences(marks)
+    .map(sentence => scored(reader, marks, sentence))
+    .sorted_by(one => (-one.in_full, -one.total(), one.sentence.text[..]))
+
+  best = ranked[0].sentence
+  (
+    ranked[0],
+    ranked.first_where(one => one.sentence.verb != best.verb or one.sentence.thing != best.thing),
+  )
 }

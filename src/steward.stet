@@ -1,6 +1,8 @@
 // How the steward chooses among readings. He has only the marks on the page and his own
 // circumstances to go by.
-import ./grammar { Deed, Order, Reading }
+part ranking
+
+import ./grammar { Deed, Order, Reading, could_mean, sentence_of }
 import ./lexicon { Season, Thing, Verb }
 
 const sense_weight = 3
@@ -24,10 +26,21 @@ pub data Circumstances { season: Season, thoughts: Map<Topic, Weight> = Map() }
 
 // Thoughts don't pile up: a topic keeps the greater of its weights.
 pub fn Circumstances.think_of(edit self, topic: Topic, weight: Weight) {
+  claim @season == old @season
+  claim @thoughts.get(topic) == max((old @thoughts).get(topic) else 0, weight)
+  claim every other: Topic {
+    other == topic or @thoughts.get(other) == (old @thoughts).get(other)
+  }
+
   @thoughts[topic] = max(@weight_of(topic), weight)
 }
 
 pub fn Circumstances.let_thoughts_fade(edit self) {
+  claim @season == old @season
+  claim every topic: Topic {
+    (@thoughts.get(topic) else 0) == max(((old @thoughts).get(topic) else 0) - 2, 0)
+  }
+
   @thoughts.retain((_, weight) => weight > fading)
   for _, edit weight in @thoughts { weight -= fading }
 }
@@ -41,6 +54,8 @@ pub data Appeal { spelled_out: Size, sense: Weight, season: Size, mind: Size }
 pub fn Appeal.total(self) -> Int { @sense + @season + @mind }
 
 pub fn Circumstances.appeal(self, order: Order, reading: Reading) -> Appeal {
+  claim is_appeal_of(result, self, order, reading)
+
   verb = reading.verb
   thing = reading.noun.thing
   ends = [order.words.first() == verb.name, order.words.last() == reading.noun.text]
@@ -57,17 +72,11 @@ pub data Choice { reading: Reading, appeal: Appeal }
 // `second` is none if the marks leave room for only one deed.
 pub data Interpretation { order: Order, best: Choice, second: Choice? }
 
-spec fn is_as_good(a: Appeal, b: Appeal) -> Bool {
-  a.spelled_out > b.spelled_out
-    or (a.spelled_out == b.spelled_out
-      and a.sense + a.season + a.mind >= b.sense + b.season + b.mind)
-}
-
 // A tie goes to the reading that comes first in the alphabet.
 fn favorite(choices: [Choice]) -> Choice? {
   claim (result is none) == choices.is_empty()
   claim if result is some(chosen) {
-    choices.has(chosen) and every other in choices { is_as_good(chosen.appeal, other.appeal) }
+    choices.has(chosen) and every other in choices { is_as_good(chosen, other) }
   }
 
   choices
@@ -75,31 +84,31 @@ fn favorite(choices: [Choice]) -> Choice? {
     .min_by(choice => (-choice.appeal.spelled_out, -choice.appeal.total()))
 }
 
-pub spec fn is_faithful(interpretation: Interpretation) -> Bool {
-  order = interpretation.order
-  grammar.restores(interpretation.best.reading, order)
-    and if interpretation.second is some(second) { grammar.restores(second.reading, order) }
+spec fn is_as_good(a: Choice, b: Choice) -> Bool {
+  lead = a.appeal.sense
+    + a.appeal.season
+    + a.appeal.mind
+    - (b.appeal.sense + b.appeal.season + b.appeal.mind)
+  if a.appeal.spelled_out != b.appeal.spelled_out {
+    return a.appeal.spelled_out > b.appeal.spelled_out
+  }
+
+  lead > 0 or (lead == 0 and sentence_of(a.reading) <= sentence_of(b.reading))
 }
 
 // Returns none if the marks aren't a sentence that he knows, whatever his circumstances.
 pub fn Circumstances.interpret(self, order: Order) -> Interpretation? {
-  claim (result is none) == grammar.readings(order).is_empty()
-  claim if result is some(found) { found.order == order and is_faithful(found) }
-  claim if result is some(found) {
-    every other in grammar.readings(order) {
-      is_as_good(@appeal(order, found.best.reading), @appeal(order, other))
-    }
-  }
+  claim (result is not none) == grammar.is_readable(order)
+  claim if result is some(found) { found.order == order }
+  claim if result is some(found) { has_best(found, self) }
+  claim if result is some(found) { has_runner_up(found, self) }
 
-  claim if result is some(found) and found.second is some(second) {
-    second.reading.deed() != found.best.reading.deed()
-  }
-
-  claim if result is some(found) {
-    every other in grammar.readings(order) {
-      other.deed() == found.best.reading.deed()
-        or (found.second is some(second)
-          and is_as_good(@appeal(order, second.reading), @appeal(order, other)))
+  // Nothing on his mind can make him misread a sentence whose verb and noun are spelled out.
+  claim every meant: Reading {
+    if could_mean(order, meant) and words_in_full(order, meant) == 2 {
+      result is some(found)
+        and found.best.reading.verb == meant.verb
+        and found.best.reading.noun.text == meant.noun.text
     }
   }
 

@@ -1,3 +1,5 @@
+import random
+import ./model { Scored }
 import ./script
 
 fn Circumstances.top_two(self, marks: Str) -> (Text, Text?) {
@@ -83,4 +85,40 @@ test "an order that's spelled out is always read as it stands" (
 ) {
   sentence = "{deed.verb.name} the {deed.thing.name}"
   expect steward.reads(sentence) == sentence
+}
+
+test "agreement comes before a word that's spelled out" {
+  expect in_season(:summer).top_two("sll sm bat") == ("sell some bait", none)
+}
+
+fn expect_same(choice: Choice, modeled: Scored) {
+  Appeal { spelled_out, sense, season, mind } = choice.appeal
+  expect choice.reading.text() == modeled.sentence.text
+  expect [Int(spelled_out), sense, season, mind]
+    == [modeled.in_full, modeled.sense, modeled.season, modeled.mind]
+}
+
+fn Circumstances.expect_as_modeled(self, marks: Str) {
+  found = @interpret(Order(marks)) else panic("no reading")
+  (best, second) = model.top_two(self, marks)
+  expect_same(found.best, best)
+  expect (found.second is none) == (second is none)
+  if found.second is some(choice) and second is some(modeled) { expect_same(choice, modeled) }
+}
+
+test "with nothing on his mind, when ties are commonest, he ranks as the model does" {
+  steward = in_season(each(Season.all))
+  verb = each(Verb.all)
+  for noun in lexicon.nouns {
+    steward.expect_as_modeled(script.ink("{verb.name} {noun.text}").utf8_lossy())
+  }
+}
+
+test "with a crowded mind and any vowels, he ranks as the model does" (season: Season, seed: Int) {
+  var steward = in_season(season), rng = random.new(seed)
+  for verb in Verb.all { steward.thoughts[:verb(verb)] = rng.below(7) }
+  for thing in Thing.all { steward.thoughts[:thing(thing)] = rng.below(7) }
+  for marks in model.ways_to_write(model.draw_sentence(edit rng)) {
+    steward.expect_as_modeled(marks)
+  }
 }

@@ -1,0 +1,74 @@
+// The ranking that the `help` page promises, for the steward's claims. Its numbers are written out
+// again on purpose, so that a slip in his weights can't change the promise too.
+part of steward
+
+// The best reading is one that the marks could mean, and no other outranks it.
+pub spec fn has_best(found: Interpretation, reader: Circumstances) -> Bool {
+  Interpretation { order, best, .. } = found
+  could_mean(order, best.reading)
+    and is_appeal_of(best.appeal, reader, order, best.reading)
+    and every other: Reading {
+      if could_mean(order, other) { not outranks(reader, order, other, best.reading) }
+    }
+}
+
+// The second-best is the best of the other deeds, and is missing only if there are none.
+pub spec fn has_runner_up(found: Interpretation, reader: Circumstances) -> Bool {
+  second = found.second else return every other: Reading { not is_rival(other, found) }
+  is_rival(second.reading, found)
+    and is_appeal_of(second.appeal, reader, found.order, second.reading)
+    and every other: Reading {
+      if is_rival(other, found) { not outranks(reader, found.order, other, second.reading) }
+    }
+}
+
+spec fn is_rival(reading: Reading, found: Interpretation) -> Bool {
+  best = found.best.reading
+  could_mean(found.order, reading)
+    and (reading.verb != best.verb or reading.noun.thing != best.noun.thing)
+}
+
+// Words that are spelled out come first, then the score, and then the alphabet.
+spec fn outranks(reader: Circumstances, order: Order, a: Reading, b: Reading) -> Bool {
+  if words_in_full(order, a) != words_in_full(order, b) {
+    words_in_full(order, a) > words_in_full(order, b)
+  } else if score(reader, a) != score(reader, b) {
+    score(reader, a) > score(reader, b)
+  } else {
+    sentence_of(a) < sentence_of(b)
+  }
+}
+
+spec fn is_appeal_of(
+  appeal: Appeal,
+  reader: Circumstances,
+  order: Order,
+  reading: Reading,
+) -> Bool {
+  appeal.spelled_out == words_in_full(order, reading)
+    and appeal.sense == sense_points(reading)
+    and appeal.season == season_points(reader, reading)
+    and appeal.mind == mind_points(reader, reading)
+}
+
+spec fn words_in_full(order: Order, reading: Reading) -> Int {
+  Int(order.words.first() == reading.verb.name) + Int(order.words.last() == reading.noun.text)
+}
+
+spec fn score(reader: Circumstances, reading: Reading) -> Int {
+  sense_points(reading) + season_points(reader, reading) + mind_points(reader, reading)
+}
+
+spec fn sense_points(reading: Reading) -> Int {
+  if reading.verb.suits.has(reading.noun.thing.kind) { 3 } else { 0 }
+}
+
+spec fn season_points(reader: Circumstances, reading: Reading) -> Int {
+  2 * Int(reading.verb.season == reader.season)
+    + 2 * Int(reading.noun.thing.season == reader.season)
+}
+
+spec fn mind_points(reader: Circumstances, reading: Reading) -> Int {
+  (reader.thoughts.get(:verb(reading.verb)) else 0)
+    + (reader.thoughts.get(:thing(reading.noun.thing)) else 0)
+}
