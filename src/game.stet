@@ -73,6 +73,9 @@ pub fn Game.ending(self) -> Ending? {
 
 // He reads the whole letter before he does any of it, so one order can't color the next.
 fn read_letter(reader: Circumstances, sent: Letter) -> List<Interpretation> {
+  // A Letter holds only readable orders, so no letter can end the game here.
+  claim never panics
+  claim terminates
   claim result.size == sent.orders.size
   claim every at in 0..result.size { reader.interpret(sent.orders[at]) == result[at] }
 

@@ -7,6 +7,7 @@ pub const max_orders = 4
 pub type Letter { pub readonly orders: List<Order> = [] }
   claim @orders.size <= 4
   claim @orders.sum(order => script.count_vowels(order.text())) <= 3
+  claim every order in @orders { grammar.is_readable(order) }
 
 pub type Refusal = unreadable(Order) | too_many_orders | too_many_vowels(needed: Int, left: Int)
 

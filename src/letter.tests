@@ -41,3 +41,10 @@ test "striking an order out gives its vowels back" {
   expect letter.vowels_left() == 3
   expect letter.strike() is none
 }
+
+test "an unreadable order takes its whole line with it, wherever it stands" {
+  var letter = written("sOw beets")
+  line = each("sell some mUle, milk goat", "milk gOat, sell some mUle", "milk goat, gt, sow corn")
+  expect letter.write(line) fails :unreadable(_)
+  expect letter == written("sOw beets")
+}
