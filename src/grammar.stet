@@ -6,7 +6,11 @@ import ./script
 // One order as it stands on the page, word by word.
 pub data Order { words: List<Text> }
 
-pub fn Order.new(marks: Str) -> Order { Order { words: marks.words().map(word => copy word) } }
+pub fn Order.new(marks: Str) -> Order {
+  claim result.words == marks.word_list()
+
+  Order { words: marks.words().map(word => copy word) }
+}
 
 pub fn Order.text(self) -> Text { @words.join(" ") }
 

@@ -1,4 +1,6 @@
 // The player's letter. It holds only the marks on the page, and nothing of what was meant.
+part proofs/letter
+
 import ./grammar { Order }
 import ./script
 
@@ -6,7 +8,7 @@ pub const max_orders = 4
 
 pub type Letter { pub readonly orders: List<Order> = [] }
   claim @orders.size <= 4
-  claim @orders.sum(order => script.count_vowels(order.text())) <= 3
+  claim @orders.sum(order => script.vowels_in(order.words.join(" "))) <= 3
   claim every order in @orders { grammar.is_readable(order) }
 
 pub type Refusal = unreadable(Order) | too_many_orders | too_many_vowels(needed: Int, left: Int)
@@ -19,18 +21,76 @@ pub fn Letter.vowels_left(self) -> Int {
 
 // Adds all the orders on a typed line, or else none of them.
 pub fn Letter.write(edit self, typed: [u8]) {
+  spec wanted = old @orders + orders_in(script.ink(typed))
+  claim succeeds == can_be_sent(wanted)
+  claim if succeeds { @orders == wanted }
   claim if fails { identical(self, old self) }
 
+  // However the line is split, no letter of the alphabet is lost, added or moved.
+  claim if succeeds {
+    letters_in(@orders) == letters_in(old @orders) + letters(script.marks_of(typed))
+  }
+
   var longer = self
-  for order in orders_in(script.ink(typed).utf8_lossy()) { longer.add(order) }
+  orders = orders_in(script.ink(typed))
+  for at, order in orders {
+    invariant longer.orders == @orders + orders[..at]
+
+    prove wanted == longer.orders + [order] + orders[at + 1..]
+    proof start_can_be_sent(longer.orders + [order], orders[at + 1..])
+    longer.add(order)
+  }
+
   self = longer
 }
 
-fn orders_in(marks: Str) -> List<Order> {
-  marks.split_in(ascii_set(".,;!")).filter(part => not part.is_blank()).map(part => Order(part))
+spec fn can_be_sent(orders: [Order]) -> Bool {
+  orders.size <= 4
+    and orders.sum(order => script.vowels_in(order.words.join(" "))) <= 3
+    and every order in orders { grammar.is_readable(order) }
+}
+
+fn orders_in(marks: [u8]) -> List<Order> {
+  claim result.map(order => order.words) == words_by_order(marks.split_where(mark => is_stop(mark)))
+  claim letters_in(result) == letters(marks) by { splitting_keeps_letters(marks) }
+
+  parts = marks.split_where(mark => mark is '.' | ',' | ';' | '!')
+  prove parts == marks.split_where(mark => is_stop(mark))
+
+  var orders = List<Order>()
+  for at, part in parts {
+    invariant orders.map(order => order.words) == words_by_order(parts[..at])
+    invariant letters_in(orders) == parts[..at].flat_map(done => letters(done))
+
+    text = part.utf8_lossy()
+    proof part_keeps_letters(part)
+    if not text.is_blank() { orders.push(Order(text)) }
+  }
+
+  orders
+}
+
+// The words of each part of a line that isn't blank.
+spec fn words_by_order(parts: [[u8]]) -> [[[u8]]] {
+  parts.filter(part => not is_blank(part.utf8_lossy())).map(part => part.utf8_lossy().word_list())
+}
+
+spec fn is_stop(mark: u8) -> Bool { mark == '.' or mark == ',' or mark == ';' or mark == '!' }
+
+spec fn is_blank(part: [u8]) -> Bool {
+  every char in utf8_chars(part) { is_blank_char(char) }
+}
+
+spec fn letters(marks: [u8]) -> [u8] { marks.filter(mark => 'a' <= mark <= 'z') }
+
+spec fn letters_in(orders: [Order]) -> [u8] {
+  orders.flat_map(order => order.words.flat_map(word => letters(word)))
 }
 
 fn Letter.add(edit self, take order: Order) {
+  claim succeeds == can_be_sent(old @orders + [order])
+  claim if succeeds { @orders == old @orders + [order] }
+
   if @orders.size == max_orders { fail Refusal.too_many_orders }
 
   needed = script.count_vowels(order.text())
@@ -41,4 +101,9 @@ fn Letter.add(edit self, take order: Order) {
 }
 
 // Strikes out the last order, and returns it.
-pub fn Letter.strike(edit self) -> Order? { @orders.pop() }
+pub fn Letter.strike(edit self) -> Order? {
+  claim result == (old @orders).last()
+  claim @orders == (old @orders)[..max(old @orders.size - 1, 0)]
+
+  @orders.pop()
+}

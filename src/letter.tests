@@ -1,3 +1,6 @@
+import random
+import ./model
+
 fn written(typed: Str) -> Letter {
   var letter = Letter()
   letter.write(typed)
@@ -47,4 +50,38 @@ test "an unreadable order takes its whole line with it, wherever it stands" {
   line = each("sell some mUle, milk goat", "milk gOat, sell some mUle", "milk goat, gt, sow corn")
   expect letter.write(line) fails :unreadable(_)
   expect letter == written("sOw beets")
+}
+
+test "one line can fill a letter with four orders and three vowels" {
+  expect written("sOw beets,sow bEans;sow cOrn!sow leeks").page()
+    == ["sow bts", "sw bens", "sw corn", "sw lks"]
+}
+
+test "a stretch with nothing to see in it isn't an order" {
+  expect written("milk goat,{each("", " a ", "\u{a0}", "\u{200b} ")}, sow corn").page()
+    == ["mlk gt", "sw crn"]
+}
+
+test "bytes that aren't text are refused, even where a stop cuts a character in two" {
+  var letter = Letter()
+  expect letter.write(concat(["milk goat,", [0xc2], ",", [0xa0]])) fails :unreadable(_)
+}
+
+test "a letter takes and refuses the same lines as the model" (seed: Int) {
+  var letter = Letter(), page = List<Text>(), rng = random.new(seed)
+  for _ in 0..12 {
+    line = model.draw_line(edit rng)
+    longer = page + model.orders_on(line)
+    if rng.below(3) == 0 {
+      expect letter.strike().map(order => order.text()) == page.pop()
+    } else if model.is_good_letter(longer) {
+      letter.write(line)
+      page = longer
+    } else {
+      expect letter.write(line) fails _
+    }
+
+    expect letter.page() == page
+    expect letter.vowels_left() == 3 - model.count_vowels(page.join(" "))
+  }
 }

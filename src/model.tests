@@ -101,3 +101,47 @@ pub fn top_two(reader: Circumstances, marks: Str) -> (Scored, Scored?) {
     ranked.first_where(one => one.sentence.verb != best.verb or one.sentence.thing != best.thing),
   )
 }
+
+// The orders on a typed line, as they reach the page. The only white space it knows is ASCII.
+pub fn orders_on(line: Str) -> List<Text> {
+  var orders = List<Text>(), order = ""
+  for char in "{line}.".chars {
+    match char {
+      'a' | 'e' | 'i' | 'o' | 'u' => {}
+      ' ' | '\t' => if order != "" and not order.ends_with(" ") { order.add(" ") }
+      '.' | ',' | ';' | '!' => if order != "" { orders.push(replace(edit order, "").trim_end()) }
+      else => order.push_char(char.lower_ascii())
+    }
+  }
+
+  orders
+}
+
+pub fn count_vowels(text: Str) -> Int { text.bytes.count(letter => "aeiouAEIOU".has(letter)) }
+
+pub fn is_good_letter(orders: [Text]) -> Bool {
+  orders.size <= 4
+    and count_vowels(orders.join(" ")) <= 3
+    and orders.all(order => not sentences(order).is_empty())
+}
+
+// A line of a few orders, untidily typed, with some capitals and now and then a stray mark.
+pub fn draw_line(edit rng: random.Rng) -> Text {
+  gaps = [" ", " ", "  ", "\t", " a "]
+  stops = [", ", ".", " ; ", "!", ",, e."]
+  strays = ["z", "?", "ö", " ", ",", "3"]
+  var line = ""
+  for at in 0..1 + rng.below(3) {
+    if at > 0 { line.add(stops[rng.below(stops.size)]) }
+    for letter in draw_sentence(edit rng).bytes {
+      match rng.below(100) {
+        _ if letter == ' ' => line.add(gaps[rng.below(gaps.size)])
+        0 => line.add(strays[rng.below(strays.size)])
+        1..=20 => line.push_char(Char(letter.upper_ascii()))
+        else => line.push_char(Char(letter))
+      }
+    }
+  }
+
+  line
+}

@@ -7,14 +7,14 @@ pub const vowel_allowance = 3
 pub fn is_vowel(letter: u8) -> Bool { letter is 'a' | 'e' | 'i' | 'o' | 'u' }
 
 pub fn count_vowels(marks: Str) -> Size {
-  claim result == marks.bytes.count(letter => is_small_vowel(letter))
+  claim result == vowels_in(marks)
 
   marks.bytes.count(letter => is_vowel(letter))
 }
 
 // Returns what reaches the page. Small vowels fade, and capital ones are smuggled through.
 pub fn ink(typed: [u8]) -> List<u8> {
-  claim result == consonants(typed).map(letter => letter.lower_ascii())
+  claim result == marks_of(typed)
 
   typed.filter(letter => not is_vowel(letter)).map(letter => letter.lower_ascii())
 }
@@ -52,6 +52,11 @@ spec fn is_small_vowel(letter: u8) -> Bool {
 }
 
 pub spec fn consonants(word: [u8]) -> [u8] { word.filter(letter => not is_small_vowel(letter)) }
+
+// What's left of some typing once its small vowels are gone, in lower case.
+pub spec fn marks_of(typed: [u8]) -> [u8] { consonants(typed).map(letter => letter.lower_ascii()) }
+
+pub spec fn vowels_in(marks: [u8]) -> Int { marks.count(letter => is_small_vowel(letter)) }
 
 // Whether the marks all appear in the word, in order, with the same consonants before each.
 pub spec fn keeps_marks(marks: [u8], word: [u8]) -> Bool {
