@@ -71,13 +71,18 @@ pub fn Game.ending(self) -> Ending? {
   }
 }
 
+// There's one interpretation for each order, and only the order and the reader go into it.
+pub spec fn is_read_by(readings: [Interpretation], reader: Circumstances, sent: Letter) -> Bool {
+  readings.size == sent.orders.size
+    and every at in 0..readings.size { reader.interpret(sent.orders[at]) == readings[at] }
+}
+
 // He reads the whole letter before he does any of it, so one order can't color the next.
 fn read_letter(reader: Circumstances, sent: Letter) -> List<Interpretation> {
   // A Letter holds only readable orders, so no letter can end the game here.
   claim never panics
   claim terminates
-  claim result.size == sent.orders.size
-  claim every at in 0..result.size { reader.interpret(sent.orders[at]) == result[at] }
+  claim is_read_by(result, reader, sent)
 
   sent.orders.map(order => reader.interpret(order) else panic("a letter's orders have readings"))
 }
@@ -85,6 +90,18 @@ fn read_letter(reader: Circumstances, sent: Letter) -> List<Interpretation> {
 // Plays one month, and leaves a new report.
 pub fn Game.send(edit self, sent: Letter) {
   require not @is_over
+  claim is_read_by(@report.readings, old @steward, sent)
+
+  // He carries out the best reading of each order, once and in turn, and nothing else.
+  claim never uses Game.finish_job except [Game.carry_out]
+  claim never uses Farm.work except [Game.carry_out]
+  claim never uses antics.attempt except [Game.carry_out]
+  claim Game.carry_out.calls.size == sent.orders.size
+  claim before Game.carry_out(_, reading) {
+    sent.orders.get(Game.carry_out.calls.size) is some(order)
+      and (old @steward).interpret(order) is some(found)
+      and reading == found.best.reading
+  }
 
   readings = read_letter(@steward, sent)
   @report = Report { readings }
@@ -96,6 +113,30 @@ pub fn Game.send(edit self, sent: Letter) {
 }
 
 fn Game.carry_out(edit self, reading: Reading) {
+  claim @report.readings == old @report.readings
+
+  // It's the deed that he read that's tried as a job, as farm work, and last as an antic.
+  claim before Game.finish_job(_, tried) { tried == reading.deed() }
+  claim before Farm.work(_, tried, season) {
+    tried == reading.deed() and season == old @month.season and Game.finish_job returned none
+  }
+
+  claim before antics.attempt(tried) { tried == reading.deed() and Farm.work returned none }
+
+  // One thing comes of it, which he reports and enters in the books.
+  claim @report.outcomes.last() is some(told)
+    and @report.outcomes == old @report.outcomes + [told]
+    and @farm.purse == old @farm.purse + told.shillings
+
+  claim (any Game.finish_job(_, _) returned done { is_told(done, reading, @report) })
+    or (any Farm.work(_, _, _) returned done { is_told(done, reading, @report) })
+    or (any antics.attempt(_) returned done { is_told(done, reading, @report) })
+
+  // The right order for an open job is never wasted.
+  claim if (old @open_jobs).any(open => open.job.deed == reading.deed()) {
+    @farm.purse == old @farm.purse + 5
+  }
+
   deed = reading.deed()
   outcome = @finish_job(deed) else @farm.work(deed, @month.season) else antics.attempt(deed)
   @record(Outcome { ..outcome, remark: outcome.remark.replace("#", reading.noun.text) })
@@ -103,6 +144,14 @@ fn Game.carry_out(edit self, reading: Reading) {
 
   // A job leaves the farm with the thing that needed it.
   @open_jobs.retain(open => not @farm.has_sold(open.job.deed.thing))
+}
+
+// The report ends with this outcome, and names the thing as he read it.
+spec fn is_told(outcome: Outcome?, reading: Reading, report: Report) -> Bool {
+  outcome is some(done)
+    and report.outcomes.last() is some(told)
+    and told.shillings == done.shillings
+    and told.remark == done.remark.replace("#", reading.noun.text)
 }
 
 fn Game.finish_job(edit self, deed: Deed) -> Outcome? {

@@ -42,6 +42,12 @@ test "he carries out what he read, and not what was meant" {
   expect game.farm.has_sold(:boat) and game.farm.purse == before + 2
 }
 
+test "he carries orders out in the order that they're written" {
+  (line, earned) = each(("milk gOat, sell gOat", [2, 3]), ("sell gOat, milk gOat", [3, 0]))
+  var game = quiet(:march)
+  expect game.post(line).outcomes.map(outcome => outcome.shillings) == earned
+}
+
 test "what he did colors the next letter, but not the rest of this one" {
   var game = quiet(:march)
   report = game.post("paint the bOOt, paint the boat")
