@@ -19,31 +19,84 @@ pub fn Desk.greeting(self) -> Text {
   "{pages.introduction}\n\n{@news()}\n\n{pages.outlook(@game)}"
 }
 
-pub fn Desk.answer(edit self, typed: [u8]) -> Text {
+type Command = quit | help | dictionary | look_up | farm | clerk | second | show_draft | undo | send
+
+// Any line that isn't a command is meant for the letter.
+fn command_in(typed: [u8]) -> Command? {
   line = typed.utf8_lossy().lower_ascii()
   match line.words().list() {
-    ["quit"] => {
+    ["quit"] => :quit
+    ["help"] | ["?"] => :help
+    ["words"] => :dictionary
+    ["words", ..] => :look_up
+    ["farm"] => :farm
+    ["clerk"] => :clerk
+    ["second"] => :second
+    [] => :show_draft
+    ["undo"] => :undo
+    ["send"] => :send
+    else => none
+  }
+}
+
+pub fn Desk.answer(edit self, typed: [u8]) -> Text {
+  spec command = command_in(typed)
+
+  // Only a letter that's sent can reach the steward.
+  claim if command != :send { identical(@game, old @game) }
+  claim if command == :second {
+    identical(self, old self) and result == pages.second_readings(@game.report.readings)
+  }
+
+  claim if command is none and not old @game.is_over {
+    letter.is_written(@draft, old @draft, typed)
+  }
+
+  claim if command == :send and not old @game.is_over {
+    game.is_read_by(@game.report.readings, old @game.steward, old @draft)
+      and result.starts_with(pages.readings(@game.report.readings))
+      and @draft.orders.is_empty()
+  }
+
+  match command_in(typed) {
+    :quit => {
       @is_closed = true
       "You lay down your pen."
     }
-    ["help"] | ["?"] => pages.help
-    ["words"] => reference.dictionary()
-    ["words", ..] => look_up_each(typed)
-    ["farm"] => reference.ledger(@game)
-    ["clerk"] => @clerk()
-    ["second"] => pages.second_readings(@game.report.readings)
+    :help => pages.help
+    :dictionary => reference.dictionary()
+    :look_up => look_up_each(typed)
+    :farm => reference.ledger(@game)
+    :clerk => @clerk()
+    :second => pages.second_readings(@game.report.readings)
     _ if @game.is_over => "The year is over. {pages.after_the_end}"
-    [] => pages.draft(@draft)
-    ["undo"] => {
+    :show_draft => pages.draft(@draft)
+    :undo => {
       if @draft.strike() is none { return "There's nothing to strike out." }
       pages.draft(@draft)
     }
-    ["send"] => @send()
-    else => {
+    :send => @send()
+    none => {
       @draft.write(typed) catch refusal { return pages.refusal(refusal) }
       pages.draft(@draft)
     }
   }
+}
+
+// Two lines that leave the same marks get the same answer, even if it's a refusal, and leave the
+// same desk, so nothing later in the year can tell them apart. This is only here to be proved.
+pub fn meaning_leaves_no_trace(start: Desk, one: [u8], other: [u8]) -> ProofOnly<Bool> {
+  claim result
+
+  var mine = start, yours = start
+  my_answer = mine.answer(one)
+  your_answer = yours.answer(other)
+  are_orders = command_in(one) is none and command_in(other) is none
+  proof_only(
+    if are_orders and script.marks_of(one) == script.marks_of(other) {
+      my_answer == your_answer and identical(mine, yours)
+    }
+  )
 }
 
 // Looks up each word after the command, as it would reach the page.

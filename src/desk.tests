@@ -1,4 +1,7 @@
+import random
 import ./grammar
+import ./lexicon { Verb }
+import ./model
 
 // Types the lines, and returns the answer to the last.
 fn Desk.say(edit self, lines: [Str]) -> Text {
@@ -89,5 +92,64 @@ test "two players who mean different things by the same marks see the same year"
     for command in ["send", "second", "farm"] {
       expect first.answer(command) == second.answer(command)
     }
+  }
+}
+
+// The same marks, with other small vowels among them and the consonants in either case.
+fn with_other_meaning(line: Str, edit rng: random.Rng) -> List<u8> {
+  var other = List<u8>()
+  for letter in line.bytes.filter(letter => not "aeiou".has(letter)) {
+    if rng.below(3) == 0 { other.push("aeiou"[rng.below(5)]) }
+    other.push(if rng.below(2) == 0 { letter.upper_ascii() } else { letter })
+  }
+
+  other
+}
+
+test "what was meant leaves no trace in a year of full letters, capitals, refusals and undo" (
+  seed: Int,
+) {
+  var first = Desk(seed), second = Desk(seed), rng = random.new(seed)
+  for _ in 0..13 {
+    for _ in 0..6 {
+      meant = model.draw_line(edit rng)
+      expect first.answer(meant) == second.answer(with_other_meaning(meant, edit rng))
+      if rng.below(4) == 0 { expect first.answer("undo") == second.answer("undo") }
+    }
+
+    for command in ["", "send", "second", "farm", "clerk"] {
+      expect first.answer(command) == second.answer(command)
+    }
+
+    expect first == second
+  }
+}
+
+test "each kind of refusal speaks only of the marks" {
+  (meant, other) = each(
+    ("tickle the goat", "tackle the gate"),
+    ("milk the zebra", "milk the zebur"),
+    ("milk old goat", "milk loud gate"),
+    ("boat", "beet"),
+    ("mEnd thE bOAt", "miEnd thEe bOAte"),
+    ("sow corn,sow corn,sow corn,sow corn,sow corn", "sw crn,sw crn,sw crn,sw crn,saw crane"),
+  )
+
+  expect after([meant]).starts_with("Not written")
+  expect after([meant]) == after([other])
+}
+
+test "what's looked up, refused or struck out never reaches Hobb" {
+  var frank = Desk(1), discreet = Desk(1)
+  _ = frank.say(["words gAte", "mEnd thE gAtE", "mEnd the gAtE", "undo", "farm", "help", "words"])
+  expect frank == discreet
+  expect frank.say(["mend the gate", "send"]) == discreet.say(["mnd th gt", "send"])
+}
+
+test "no way to spell an order is taken for a command" {
+  // Only one command has more than a word, so only it could be an order with other small vowels.
+  expect not Verb.all.any(verb => script.fits(script.ink("words"), verb.name))
+  for verb in Verb.all {
+    for name in model.names { expect command_in("{verb.name} {name.noun}") is none }
   }
 }

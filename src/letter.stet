@@ -23,7 +23,7 @@ pub fn Letter.vowels_left(self) -> Int {
 pub fn Letter.write(edit self, typed: [u8]) {
   spec wanted = old @orders + orders_in(script.ink(typed))
   claim succeeds == can_be_sent(wanted)
-  claim if succeeds { @orders == wanted }
+  claim is_written(self, old self, typed)
   claim if fails { identical(self, old self) }
 
   // However the line is split, no letter of the alphabet is lost, added or moved.
@@ -31,17 +31,31 @@ pub fn Letter.write(edit self, typed: [u8]) {
     letters_in(@orders) == letters_in(old @orders) + letters(script.marks_of(typed))
   }
 
-  var longer = self
-  orders = orders_in(script.ink(typed))
+  self = @followed_by(orders_in(script.ink(typed)))
+}
+
+// This is given only the marks, so not even its refusal can depend on what was meant.
+fn Letter.followed_by(self, orders: [Order]) -> Letter {
+  claim succeeds == can_be_sent(@orders + orders)
+  claim if succeeds { result.orders == @orders + orders }
+
+  var longer = copy self
   for at, order in orders {
     invariant longer.orders == @orders + orders[..at]
 
-    prove wanted == longer.orders + [order] + orders[at + 1..]
+    prove @orders + orders == longer.orders + [order] + orders[at + 1..]
     proof start_can_be_sent(longer.orders + [order], orders[at + 1..])
     longer.add(order)
   }
 
-  self = longer
+  longer
+}
+
+// The line's orders follow the earlier ones if there's room and he can read them. Otherwise
+// nothing has changed.
+pub spec fn is_written(now: Letter, earlier: Letter, typed: [u8]) -> Bool {
+  wanted = earlier.orders + orders_in(script.ink(typed))
+  now.orders == if can_be_sent(wanted) { wanted } else { earlier.orders }
 }
 
 spec fn can_be_sent(orders: [Order]) -> Bool {
