@@ -1,7 +1,8 @@
 import random
 import ./grammar
-import ./lexicon { Verb }
-import ./model
+import ./lexicon { Season, Verb }
+import ./model { Scored }
+import ./steward { Circumstances, Topic }
 
 // Types the lines, and returns the answer to the last.
 fn Desk.say(edit self, lines: [Str]) -> Text {
@@ -151,5 +152,87 @@ test "no way to spell an order is taken for a command" {
   expect not Verb.all.any(verb => script.fits(script.ink("words"), verb.name))
   for verb in Verb.all {
     for name in model.names { expect command_in("{verb.name} {name.noun}") is none }
+  }
+}
+
+// A page's lines, without the spaces that line up its columns.
+fn unpadded(page: Str) -> List<Text> { page.lines().map(line => line.words().list().join(" ")) }
+
+fn with_reasons(one: Scored) -> Text {
+  var text = "{one.sentence.text} {one.total()}", sign = "="
+  for (name, points) in [("sense", one.sense), ("season", one.season), ("mind", one.mind)] {
+    if points == 0 { continue }
+    text.add(" {sign} {name} {points}")
+    sign = "+"
+  }
+
+  if one.in_full == 0 { text } else { "{text}, {one.in_full} spelled out" }
+}
+
+// Types at least one good order among other lines, and returns the orders that the model accepts.
+fn Desk.fill_letter(edit self, edit rng: random.Rng) -> List<Text> {
+  var orders = List<Text>()
+  while orders.is_empty() or rng.below(6) > 0 {
+    line = model.draw_line(edit rng)
+    _ = @answer(line)
+    longer = orders + model.orders_on(line)
+    if model.is_good_letter(longer) { orders = longer }
+  }
+
+  orders
+}
+
+test "all year, the printed readings and scores are the model's" (seed: Int) {
+  var session = Desk(seed), rng = random.new(seed)
+  var fancies = List<Topic?>(), handled = List<Topic>()
+  for month in 0..12 {
+    // The model keeps its own account of his mind. Greater weights go in last, and so prevail.
+    var reader = Circumstances { season: Season.all[month / 3] }
+    for topic in replace(edit handled, []) { reader.thoughts[topic] = 2 }
+    for open in session.game.open_jobs { reader.thoughts[:thing(open.job.deed.thing)] = 2 }
+    fancies.push(session.game.report.fancy)
+    for (age, weight) in [(2, 2), (1, 4), (0, 6)] {
+      if age <= month and fancies[month - age] is some(topic) { reader.thoughts[topic] = weight }
+    }
+
+    expect session.game.steward == reader
+
+    var first_page: List<Text> = ["Hobb reads:"], second_page = List<Text>()
+    for marks in session.fill_letter(edit rng) {
+      (best, second) = model.top_two(reader, marks)
+      first_page.push("{marks} -> {best.sentence.text}")
+      second_page.push("{marks} best: {with_reasons(best)}")
+      second_page.push("second: {second.map(one => with_reasons(one)) else "(none)"}")
+      handled.push(:thing(best.sentence.thing))
+    }
+
+    expect unpadded(session.answer("send").cut_text("\n\n").0) == first_page
+    if rng.below(2) == 0 { _ = session.say(["milk the gOat", "second", "undo"]) }
+    expect unpadded(session.answer("second")) == second_page
+  }
+}
+
+test "there's no second-best reading of a draft, or of an earlier letter than the last" {
+  nothing_in_hand = "Hobb has no orders of yours in hand. Send him some first."
+  expect after(["milk the goat", "second"]) == nothing_in_hand
+  expect after(["milk the goat", "send", "send", "second"]) == nothing_in_hand
+}
+
+fn without_vowels_or_spaces(page: Str) -> List<u8> {
+  page.bytes.filter(letter => not "aeiouAEIOU \n".has(letter))
+}
+
+test "all year, his printed letter has the clerk's consonants and at most three vowels" (
+  seed: Int,
+) {
+  var session = Desk(seed), rng = random.new(seed)
+  for month in 0..=12 {
+    page = if month == 0 { session.greeting() } else { session.answer("send") }
+    written = page.split_text("Hobb writes:\n")[1].cut_text("\n\n").0
+    read_out = session.answer("clerk")
+    expect model.count_vowels(written) <= 3
+    expect without_vowels_or_spaces(written)
+      == without_vowels_or_spaces(read_out.trim_prefix("Your clerk reads it out:"))
+    if month < 12 { _ = session.fill_letter(edit rng) }
   }
 }

@@ -51,6 +51,7 @@ pub type Game {
   pub readonly report: Report = Report {},
   pub readonly seed: Int,
 }
+  claim @steward.season == @month.season
 
 pub fn Game.new(seed: Int) -> Game {
   var game = Game { seed }

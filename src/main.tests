@@ -21,3 +21,15 @@ test "the game ends with its input, and refuses an unknown option" with scenario
     expect run_command("--vowels").exit_code == 2
   })
 }
+
+test "the terminal shows the desk's answers as they are, and nothing else" with scenarios {
+  lines = ["mend the gate, mEnd the nets", "milk the zebra", "sOw corn", "undo", "send", "second"]
+  var session = Desk(7)
+  var expected = "{session.greeting()}\n\n"
+  for line in lines { expected.add("{session.answer(line)}\n\n") }
+
+  input = lines.join(each("\n", "\r\n"))
+  with_game(() => {
+    expect run_command("--seed 7", input: input).stdout == expected
+  })
+}

@@ -5,7 +5,7 @@ import unicode/wrapping
 import ./farm
 import ./game { Ending, Game }
 import ./jobs
-import ./grammar { Order }
+import ./grammar { Order, sentence_of }
 import ./letter { Letter, Refusal }
 import ./lexicon { Season, Verb }
 import ./reply { Reply }
@@ -138,6 +138,15 @@ fn why_unreadable(order: Order) -> Text {
 pub fn quoted(marks: Str) -> Text { "\"{printf.replace_control_chars(marks)}\"" }
 
 pub fn readings(found: [Interpretation]) -> Text {
+  // Each order has a row, with its best reading. Lining up the columns is only tested.
+  claim found.is_empty() or any columns(cells) returned lined_up {
+    result.ends_with(lined_up) and cells.size == found.size and every at, one in found {
+      cells[at] is [marks, _, best]
+        and marks == one.order.words.join(" ")
+        and best == sentence_of(one.best.reading)
+    }
+  }
+
   if found.is_empty() { return "Hobb holds your blank page up to the light." }
 
   rows: List<List<Text>> = found.map(one => [one.order.text(), "->", one.best.reading.text()])
@@ -145,20 +154,33 @@ pub fn readings(found: [Interpretation]) -> Text {
 }
 
 pub fn second_readings(found: [Interpretation]) -> Text {
+  claim found.is_empty() or any columns(cells) returned lined_up {
+    result == lined_up and cells == found.flat_map(one => top_two_rows(one))
+  }
+
   if found.is_empty() {
     return "Hobb has no orders of yours in hand. Send him some first."
   }
 
-  var rows = List<List<Text>>()
-  for one in found {
-    rows.push([one.order.text(), "best:", one.best.reading.text(), reasons(one.best)])
-    rows.push(match one.second {
-      some(second) => ["", "second:", second.reading.text(), reasons(second)]
-      none => ["", "second:", "(none)"]
-    })
+  columns(found.flat_map(one => top_two_rows(one)))
+}
+
+fn top_two_rows(one: Interpretation) -> List<List<Text>> {
+  claim result is [[marks, "best:", best, _], _]
+    and marks == one.order.words.join(" ")
+    and best == sentence_of(one.best.reading)
+  claim result is [_, [_, "second:", shown, ..]] and match one.second {
+    some(second) => shown == sentence_of(second.reading)
+    none => shown == "(none)"
   }
 
-  columns(rows)
+  [
+    [one.order.text(), "best:", one.best.reading.text(), reasons(one.best)],
+    match one.second {
+      some(second) => ["", "second:", second.reading.text(), reasons(second)]
+      none => ["", "second:", "(none)"]
+    },
+  ]
 }
 
 fn reasons(choice: Choice) -> Text {
