@@ -81,3 +81,7 @@ test "a player who foresees his readings pays the rent handsomely" {
 test "a player who never spends a vowel loses the farm" {
   expect play(each(0..40), careless_letter).0.ending() == :evicted
 }
+
+test "a player who foresees his readings keeps the farm, whatever the year" (seed: Int) {
+  expect play(seed, careful_letter).0.farm.purse >= 150
+}
