@@ -43,8 +43,6 @@ fn Letter.followed_by(self, orders: [Order]) -> Letter {
   for at, order in orders {
     invariant longer.orders == @orders + orders[..at]
 
-    prove @orders + orders == longer.orders + [order] + orders[at + 1..]
-    proof start_can_be_sent(longer.orders + [order], orders[at + 1..])
     longer.add(order)
   }
 

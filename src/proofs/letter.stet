@@ -1,18 +1,12 @@
 // Why a good line is accepted, and why no stage of splitting it loses a letter.
 part of letter
 
-proof fn start_can_be_sent(start: [Order], rest: [Order]) {
-  claim if can_be_sent(start + rest) { can_be_sent(start) }
-}
-
 proof fn splitting_keeps_letters(marks: [u8]) {
   decreases marks.size
   claim marks.split_where(mark => is_stop(mark)).flat_map(part => letters(part)) == letters(marks)
 
   if marks.find_where(mark => is_stop(mark)) is some(end) {
     splitting_keeps_letters(marks[end + 1..])
-    letters_around(marks, end, end + 1)
-    no_letters(marks[end..end + 1])
   }
 }
 
@@ -34,11 +28,7 @@ proof fn decoding_keeps_letters(marks: [u8]) {
     size = utf8_first_size(marks)
     utf8_lossy_step(marks)
     decoding_keeps_letters(marks[size..])
-    letters_around(marks, size, size)
-    if not utf8_whole(marks, 0) {
-      no_letters(marks[..size])
-      no_letters("\u{fffd}")
-    }
+    if not utf8_whole(marks, 0) { no_letters("\u{fffd}") }
   }
 }
 
@@ -49,12 +39,7 @@ proof fn blank_has_no_letters(part: [u8]) {
 
   if part.size > 0 {
     size = utf8_width(part[0])
-    prove utf8_whole(part, 0)
-    prove utf8_chars(part) == [utf8_point(part, 0)] + utf8_chars(part[size..])
-    prove is_blank_char(utf8_point(part, 0))
     blank_has_no_letters(part[size..])
-    no_letters(part[..size])
-    letters_around(part, size, size)
   }
 }
 
@@ -63,7 +48,6 @@ proof fn words_keep_letters(part: [u8]) {
   claim part.word_list().flat_map(word => letters(word)) == letters(part)
 
   start = part.word_start(0)
-  no_letters(part[..start])
   if start < part.size {
     end = part.word_end(start + 1)
     words_keep_letters(part[end..])
@@ -75,8 +59,6 @@ proof fn letters_around(marks: [u8], start: Int, end: Int) {
   require 0 <= start <= end <= marks.size
   claim letters(marks)
     == letters(marks[..start]) + letters(marks[start..end]) + letters(marks[end..])
-
-  prove marks == marks[..start] + marks[start..end] + marks[end..]
 }
 
 proof fn no_letters(marks: [u8]) {
