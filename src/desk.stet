@@ -52,6 +52,11 @@ pub fn Desk.answer(edit self, typed: [u8]) -> Text {
     letter.is_written(@draft, old @draft, typed)
   }
 
+  claim if command is not none | :undo | :send { @draft.orders == old @draft.orders }
+  claim if command == :undo and not old @game.is_over {
+    @draft.orders == (old @draft.orders)[..max(old @draft.orders.size - 1, 0)]
+  }
+
   claim if command == :send and not old @game.is_over {
     game.is_read_by(@game.report.readings, old @game.steward, old @draft)
       and result.starts_with(pages.readings(@game.report.readings))
