@@ -34,6 +34,63 @@ test "a refusal says what's wrong" {
   expect after(["undo"]) == "There's nothing to strike out."
 }
 
+// Types the lines in year 7, and returns every answer.
+fn answers_to(lines: [Str]) -> List<Text> {
+  var session = Desk(7)
+  lines.map(line => session.answer(line))
+}
+
+test "a refusal counts the whole line's vowels, and the line costs none" {
+  expect answers_to(["mEnd the gAte, mEnd the nEts", "", "mEnd the gAte, mEnd the nets"]) == [
+    "Not written: that takes 4 capital vowels, and you have 3 left.",
+    "4 orders and 3 vowels left. Type send to post the letter.",
+    "  1. mend th gat\n  2. mend th nts\n2 orders and 0 vowels left. Type send to post the letter.",
+  ]
+}
+
+test "a refusal counts the vowels after the order that ran out" {
+  expect answers_to(["sOw lEEks, sOw bEEts, sOw cOrn", ""]) == [
+    "Not written: that takes 8 capital vowels, and you have 3 left.",
+    "4 orders and 3 vowels left. Type send to post the letter.",
+  ]
+}
+
+test "a refusal says what the letter has left, before and after an undo" {
+  line = "mEnd the gAte; sOw bEEts"
+  expect answers_to(["mEnd the nets", line, "", "undo", line]) == [
+    "  1. mend th nts\n3 orders and 2 vowels left. Type send to post the letter.",
+    "Not written: that takes 5 capital vowels, and you have 2 left.",
+    "  1. mend th nts\n3 orders and 2 vowels left. Type send to post the letter.",
+    "4 orders and 3 vowels left. Type send to post the letter.",
+    "Not written: that takes 5 capital vowels, and you have 3 left.",
+  ]
+}
+
+test "a refusal speaks of one vowel in the singular, and doesn't count Y" {
+  lines = ["mEnd the bOAt", "milk the goat, sOw corn", "sOw corn. mIlk mY gOat!", ""]
+  expect answers_to(lines) == [
+    "  1. mend th boat\n3 orders and 0 vowels left. Type send to post the letter.",
+    "Not written: that takes 1 capital vowel, and you have 0 left.",
+    "Not written: that takes 3 capital vowels, and you have 0 left.",
+    "  1. mend th boat\n3 orders and 0 vowels left. Type send to post the letter.",
+  ]
+}
+
+test "a line with several faults is refused for the first, and an unreadable order's vowels count" {
+  expect answers_to([
+    "sOw lEEks, sOw corn, milk the zEbra",
+    "milk the zebra, sOw lEEks, sOw corn",
+    "sow beets, sow corn, sow leeks, sow beans, sOw OnIOns",
+    "",
+  ])
+    == [
+      "Not written: that takes 5 capital vowels, and you have 3 left.",
+      "Not written: Hobb knows no thing like \"zbr\". Type words for a list.",
+      "Not written: a letter holds only 4 orders.",
+      "4 orders and 3 vowels left. Type send to post the letter.",
+    ]
+}
+
 test "Hobb shows his second-best reading, and why it lost" {
   // This year opens with the gate off its hinges.
   expect after(["milk the goat, milk the gOat", "send", "second"]) == """
