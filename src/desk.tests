@@ -91,6 +91,40 @@ test "a line with several faults is refused for the first, and an unreadable ord
     ]
 }
 
+test "any refusal is for the model's reason, has true numbers and costs nothing" (seed: Int) {
+  var session = Desk(1), page = List<Text>(), rng = random.new(seed)
+  for _ in 0..24 {
+    if rng.below(3) == 0 {
+      _ = session.answer("undo")
+      _ = page.pop()
+    }
+
+    line = model.draw_line(edit rng)
+    longer = page + model.orders_on(line)
+    before = session
+    answer = session.answer(line)
+    fault = model.first_fault(longer) else {
+      page = longer
+      continue
+    }
+
+    expect session == before
+    match fault {
+      :no_room => expect answer == "Not written: a letter holds only 4 orders."
+      :no_vowels => {
+        needed = line.bytes.count(key => "AEIOU".has(key))
+        vowels = if needed == 1 { "1 capital vowel" } else { "{needed} capital vowels" }
+        left = 3 - model.count_vowels(page.join(" "))
+        expect answer == "Not written: that takes {vowels}, and you have {left} left."
+        expect session.answer("").contains(" and {left} vowel")
+      }
+      :no_reading => expect ["Hobb knows no ", "before \"", "an order is a verb and a thing"].any(
+        why => answer.starts_with("Not written: {why}")
+      )
+    }
+  }
+}
+
 test "Hobb shows his second-best reading, and why it lost" {
   // This year opens with the gate off its hinges.
   expect after(["milk the goat, milk the gOat", "send", "second"]) == """

@@ -26,6 +26,14 @@ pub fn Letter.write(edit self, typed: [u8]) {
   claim is_written(self, old self, typed)
   claim if fails { identical(self, old self) }
 
+  // A refusal's numbers are true of the line as it was typed, and of the letter as it stands.
+  claim if fails :too_many_vowels(needed, left) {
+    needed == capital_vowels_in(typed) and left == @vowels_left()
+  }
+
+  // Nobody is told that they're short of vowels when they have enough.
+  claim if fails :too_many_vowels(needed, left) { 0 <= left < needed }
+
   // However the line is split, no letter of the alphabet is lost, added or moved.
   claim if succeeds {
     letters_in(@orders) == letters_in(old @orders) + letters(script.marks_of(typed))
@@ -60,6 +68,10 @@ spec fn can_be_sent(orders: [Order]) -> Bool {
   orders.size <= 4
     and orders.sum(order => script.vowels_in(order.words.join(" "))) <= 3
     and every order in orders { grammar.is_readable(order) }
+}
+
+spec fn capital_vowels_in(typed: [u8]) -> Int {
+  typed.count(key => key is 'A' | 'E' | 'I' | 'O' | 'U')
 }
 
 fn orders_in(marks: [u8]) -> List<Order> {

@@ -125,6 +125,19 @@ pub fn is_good_letter(orders: [Text]) -> Bool {
     and orders.all(order => not sentences(order).is_empty())
 }
 
+pub type Fault = no_room | no_vowels | no_reading
+
+// What's wrong with the first order that the letter can't take.
+pub fn first_fault(orders: [Text]) -> Fault? {
+  for at, order in orders {
+    if at >= 4 { return :no_room }
+    if count_vowels(orders[..at + 1].join(" ")) > 3 { return :no_vowels }
+    if sentences(order).is_empty() { return :no_reading }
+  }
+
+  none
+}
+
 // A line of a few orders, untidily typed, with some capitals and now and then a stray mark.
 pub fn draw_line(edit rng: random.Rng) -> Text {
   gaps = [" ", " ", "  ", "\t", " a "]
