@@ -16,7 +16,13 @@ pub type Refusal = unreadable(Order) | too_many_orders | too_many_vowels(needed:
 pub fn Letter.new() -> Letter { Letter {} }
 
 pub fn Letter.vowels_left(self) -> Int {
-  script.vowel_allowance - @orders.sum(order => script.count_vowels(order.text()))
+  claim result == 3 - vowels_on(@orders)
+
+  script.vowel_allowance - vowels_spent_by(@orders)
+}
+
+fn vowels_spent_by(orders: [Order]) -> Int {
+  orders.sum(order => script.count_vowels(order.text()))
 }
 
 // Adds all the orders on a typed line, or else none of them.
@@ -28,7 +34,7 @@ pub fn Letter.write(edit self, typed: [u8]) {
 
   // A refusal's numbers are true of the line as it was typed, and of the letter as it stands.
   claim if fails :too_many_vowels(needed, left) {
-    needed == capital_vowels_in(typed) and left == @vowels_left()
+    needed == capital_vowels_in(typed) and left == 3 - vowels_on(@orders)
   }
 
   // Nobody is told that they're short of vowels when they have enough.
@@ -39,6 +45,8 @@ pub fn Letter.write(edit self, typed: [u8]) {
     letters_in(@orders) == letters_in(old @orders) + letters(script.marks_of(typed))
   }
 
+  proof vowels_are_among_letters(orders_in(script.ink(typed)))
+  proof only_capital_vowels_arrive(typed)
   self = @followed_by(orders_in(script.ink(typed)))
 }
 
@@ -46,12 +54,23 @@ pub fn Letter.write(edit self, typed: [u8]) {
 fn Letter.followed_by(self, orders: [Order]) -> Letter {
   claim succeeds == can_be_sent(@orders + orders)
   claim if succeeds { result.orders == @orders + orders }
+  claim if fails :too_many_vowels(needed, left) {
+    needed == vowels_on(orders) and left == 3 - vowels_on(@orders) and 0 <= left < needed
+  }
 
   var longer = copy self
   for at, order in orders {
     invariant longer.orders == @orders + orders[..at]
 
-    longer.add(order)
+    // The first order that can't be added gives the reason, but the numbers are the whole line's.
+    if longer.orders.size == max_orders { fail Refusal.too_many_orders }
+    if script.count_vowels(order.text()) > longer.vowels_left() {
+      fail Refusal.too_many_vowels(vowels_spent_by(orders), @vowels_left())
+    }
+
+    if grammar.readings(order).is_empty() { fail Refusal.unreadable(order) }
+
+    longer.orders.push(order)
   }
 
   longer
@@ -66,8 +85,12 @@ pub spec fn is_written(now: Letter, earlier: Letter, typed: [u8]) -> Bool {
 
 spec fn can_be_sent(orders: [Order]) -> Bool {
   orders.size <= 4
-    and orders.sum(order => script.vowels_in(order.words.join(" "))) <= 3
+    and vowels_on(orders) <= 3
     and every order in orders { grammar.is_readable(order) }
+}
+
+spec fn vowels_on(orders: [Order]) -> Int {
+  orders.sum(order => script.vowels_in(order.words.join(" ")))
 }
 
 spec fn capital_vowels_in(typed: [u8]) -> Int {
@@ -109,19 +132,6 @@ spec fn letters(marks: [u8]) -> [u8] { marks.filter(mark => 'a' <= mark <= 'z') 
 
 spec fn letters_in(orders: [Order]) -> [u8] {
   orders.flat_map(order => order.words.flat_map(word => letters(word)))
-}
-
-fn Letter.add(edit self, take order: Order) {
-  claim succeeds == can_be_sent(old @orders + [order])
-  claim if succeeds { @orders == old @orders + [order] }
-
-  if @orders.size == max_orders { fail Refusal.too_many_orders }
-
-  needed = script.count_vowels(order.text())
-  if needed > @vowels_left() { fail Refusal.too_many_vowels(needed, @vowels_left()) }
-  if grammar.readings(order).is_empty() { fail Refusal.unreadable(order) }
-
-  @orders.push(order)
 }
 
 // Strikes out the last order, and returns it.

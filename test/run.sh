@@ -27,3 +27,11 @@ expect_text first 'The farm is lost.'
 } | "$PROGRAM" > out
 [ "$(grep -c '^Not written' out)" = 3 ]
 expect_text out '1. mlk th gt'
+
+# A huge line's vowels are all counted, and none is spent.
+{
+  yes 'mIlk gOAt,' | head -n 1000000 | tr -d '\n'
+  printf '\n\n'
+} | "$PROGRAM" > out
+expect_text out 'that takes 3,000,000 capital vowels, and you have 3 left.'
+expect_text out '4 orders and 3 vowels left.'

@@ -1,4 +1,4 @@
-// Why a good line is accepted, and why no stage of splitting it loses a letter.
+// Why no stage of splitting a line loses a letter, and why its orders hold just its capital vowels.
 part of letter
 
 proof fn splitting_keeps_letters(marks: [u8]) {
@@ -64,4 +64,28 @@ proof fn letters_around(marks: [u8], start: Int, end: Int) {
 proof fn no_letters(marks: [u8]) {
   require every mark in marks { mark < 'a' or mark > 'z' }
   claim letters(marks).is_empty()
+}
+
+proof fn only_capital_vowels_arrive(typed: [u8]) {
+  decreases typed.size
+  claim script.vowels_in(letters(script.marks_of(typed))) == capital_vowels_in(typed)
+
+  if typed.size > 0 { only_capital_vowels_arrive(typed[1..]) }
+}
+
+proof fn vowels_are_among_letters(orders: [Order]) {
+  decreases orders.size
+  claim vowels_on(orders) == script.vowels_in(letters_in(orders))
+
+  if orders.size > 0 {
+    joining_keeps_vowels(orders[0].words)
+    vowels_are_among_letters(orders[1..])
+  }
+}
+
+proof fn joining_keeps_vowels(words: [Text]) {
+  decreases words.size
+  claim script.vowels_in(words.join(" ")) == script.vowels_in(words.flat_map(word => letters(word)))
+
+  if words.size > 0 { joining_keeps_vowels(words[..words.size - 1]) }
 }
