@@ -28,7 +28,6 @@ proof fn decoding_keeps_letters(marks: [u8]) {
     size = utf8_first_size(marks)
     utf8_lossy_step(marks)
     decoding_keeps_letters(marks[size..])
-    if not utf8_whole(marks, 0) { no_letters("\u{fffd}") }
   }
 }
 
@@ -51,19 +50,7 @@ proof fn words_keep_letters(part: [u8]) {
   if start < part.size {
     end = part.word_end(start + 1)
     words_keep_letters(part[end..])
-    letters_around(part, start, end)
   }
-}
-
-proof fn letters_around(marks: [u8], start: Int, end: Int) {
-  require 0 <= start <= end <= marks.size
-  claim letters(marks)
-    == letters(marks[..start]) + letters(marks[start..end]) + letters(marks[end..])
-}
-
-proof fn no_letters(marks: [u8]) {
-  require every mark in marks { mark < 'a' or mark > 'z' }
-  claim letters(marks).is_empty()
 }
 
 proof fn only_capital_vowels_arrive(typed: [u8]) {
