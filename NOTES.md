@@ -1,9 +1,7 @@
 # Notes
 
 ## Open questions about the spec
-- How does the player give "intended words"? Here an order is typed in plain English or in bare consonants, as the player likes. Small vowels fade, and a CAPITAL vowel is smuggled.
-- Does "honors every vowel supplied" fix a vowel's place? Here it does: a vowel stays between the same consonants, and in order. He may add others beside it, so `gat` can be gate or goat.
-- When may the second-best reading be asked for? Here only after a letter is sent. A preview would leave nothing to foresee.
+None.
 
 ## Rules that must always hold
 1. The steward's reading has exactly the consonants that I wrote, in order.
@@ -12,9 +10,16 @@
 4. He acts on his best reading, and the second-best that he shows me really is the runner-up. Asking for it changes nothing.
 5. No letter, mine or his, carries more than three vowels.
 6. The game is fair: with well-spent vowels I can get any job that he asks about done, and pay the rent.
+7. A refusal's numbers are true of the line that I typed and of my letter as it stands.
+8. A refused line costs nothing, and leaves my letter as it was.
 
 ## Other rules that a player would notice
+- An order is typed in plain English or in bare consonants, as the player likes. Small vowels fade, and CAPITAL ones are smuggled.
+- A smuggled vowel keeps its place: between the same consonants, and in order. He may add others beside it, so `gat` can be gate or goat.
+- The second-best reading is shown only after a letter is sent.
 - An order is a verb and a thing, with or without a determiner that agrees with it. Marks that make no such sentence are refused at the desk, with the rest of their line, and cost nothing.
+- A line with several things wrong is refused for the first order that can't be added: for want of room, or else of vowels, or else of a reading.
+- A line that's refused for its vowels is told how many capital A, E, I, O and U it has, in every order, even one that Hobb couldn't read. It's also told what the letter has left without that line, as a blank line shows.
 - Y is a consonant. A word with no consonants, such as "a", vanishes.
 - A verb or noun that's spelled out in full outranks any score. Otherwise no vowel could tell `bat` from boat. Agreement still comes first, so `sm bat` is some bait.
 - The second-best reading differs in its verb or its thing, and not just in number or determiner.
