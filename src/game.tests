@@ -87,6 +87,16 @@ test "a job goes with the thing that's sold" {
   expect not game.open_jobs.any(open => open.job.deed.thing == :boat)
 }
 
+test "a job goes with a thing that was bought before it was sold" {
+  var game = Game(4)
+  for _ in 0..3 { _ = game.post("milk the gOat") }
+  expect game.open_jobs.any(open => open.job.deed.thing == :ship)
+
+  outcomes = game.post("bUy the shIp, sell the shIp").outcomes
+  expect outcomes[..2].map(outcome => outcome.shillings) == [-4, 2]
+  expect not game.open_jobs.any(open => open.job.deed.thing == :ship)
+}
+
 test "an idle year brings 24 different jobs, and pays for each" (seed: Int) {
   var game = Game(seed), deeds = Set<Deed>()
   while not game.is_over {
