@@ -60,6 +60,12 @@ pub fn Farm.enter_in_books(edit self, outcome: Outcome) { @purse += outcome.shil
 // Does the deed if it's everyday work, and otherwise returns none. It leaves the books to the
 // caller.
 pub fn Farm.work(edit self, deed: Deed, season: Season) -> Outcome? {
+  // Whatever has left the stock counts as sold until it's bought back, and nothing else does.
+  claim every other: Thing {
+    @has_sold(other)
+      == (((old self).has_sold(other) or (old @stock).has(other)) and not @stock.has(other))
+  }
+
   Deed { verb, thing } = deed
   if @has_sold(thing) and verb != :buy {
     return Outcome { remark: "We sold the #. I went and looked at the empty place." }

@@ -52,6 +52,8 @@ pub type Game {
   pub readonly seed: Int,
 }
   claim @steward.season == @month.season
+  // No job is left open, to be paid for later, once its thing has been sold.
+  claim every open in @open_jobs { not @farm.has_sold(open.job.deed.thing) }
 
 pub fn Game.new(seed: Int) -> Game {
   var game = Game { seed }
