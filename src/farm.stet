@@ -37,9 +37,11 @@ pub type Farm {
   pub readonly purse: Int = first_purse,
   pub readonly stock: List<Thing> = first_stock,
   pub readonly crops: Map<Thing, Crop> = Map(),
+  ever_owned: List<Thing> = first_stock,
   is_goat_milked: Bool = false,
   are_sheep_shorn: Bool = false,
 }
+  claim every thing in @stock { @ever_owned.has(thing) }
 
 pub fn Farm.new() -> Farm { Farm {} }
 
@@ -51,7 +53,7 @@ table asking_price(kind: Kind) -> Int? {
 }
 
 pub fn Farm.has_sold(self, thing: Thing) -> Bool {
-  first_stock.has(thing) and not @stock.has(thing)
+  @ever_owned.has(thing) and not @stock.has(thing)
 }
 
 // The purse may go below nothing, since the village gives credit for mishaps.
@@ -142,6 +144,7 @@ fn Farm.buy(edit self, thing: Thing, price: Int) -> Outcome {
   }
 
   @stock.push(thing)
+  @ever_owned.push_unique(thing)
   Outcome { remark: "I have bought the #, and trust you have a plan.", shillings: -price }
 }
 

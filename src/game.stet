@@ -142,11 +142,12 @@ fn Game.carry_out(edit self, reading: Reading) {
 
   deed = reading.deed()
   outcome = @finish_job(deed) else @farm.work(deed, @month.season) else antics.attempt(deed)
-  @record(Outcome { ..outcome, remark: outcome.remark.replace("#", reading.noun.text) })
-  @steward.think_of(:thing(deed.thing), passing_thought)
 
   // A job leaves the farm with the thing that needed it.
   @open_jobs.retain(open => not @farm.has_sold(open.job.deed.thing))
+
+  @record(Outcome { ..outcome, remark: outcome.remark.replace("#", reading.noun.text) })
+  @steward.think_of(:thing(deed.thing), passing_thought)
 }
 
 // The report ends with this outcome, and names the thing as he read it.
