@@ -172,6 +172,10 @@ test "a word is looked up as it would reach the page" {
   expect after(["Words gOat"]) == "\"got\" could be:\n  goat  spring  beast"
 }
 
+test "a stop or an \"a\" doesn't keep a word from being looked up" {
+  expect after([each("words goat, beet", "words a goat; a beet.")]) == after(["words goat beet"])
+}
+
 test "two players who mean different things by the same marks see the same year" (
   seed: Int,
   deeds: [grammar.Deed; 12],
