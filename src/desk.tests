@@ -176,6 +176,14 @@ test "a stop or an \"a\" doesn't keep a word from being looked up" {
   expect after([each("words goat, beet", "words a goat; a beet.")]) == after(["words goat beet"])
 }
 
+test "any line's words are looked up just as they would stand in a letter" (seed: Int) {
+  var rng = random.new(seed)
+  line = model.draw_line(edit rng)
+  on_the_page = model.orders_on(line).join(" ")
+  expect after(["words {line}"])
+    == on_the_page.words().map(marks => reference.look_up(marks)).join("\n")
+}
+
 test "two players who mean different things by the same marks see the same year" (
   seed: Int,
   deeds: [grammar.Deed; 12],
