@@ -19,7 +19,7 @@ pub fn Desk.greeting(self) -> Text {
   "{pages.introduction}\n\n{@news()}\n\n{pages.outlook(@game)}"
 }
 
-type Command = quit | help | dictionary | look_up | farm | clerk | second | show_draft | undo | send
+type Command = quit | help | look_up | farm | clerk | second | show_draft | undo | send
 
 // Any line that isn't a command is meant for the letter.
 fn command_in(typed: [u8]) -> Command? {
@@ -27,7 +27,6 @@ fn command_in(typed: [u8]) -> Command? {
   match line.words().list() {
     ["quit"] => :quit
     ["help"] | ["?"] => :help
-    ["words"] => :dictionary
     ["words", ..] => :look_up
     ["farm"] => :farm
     ["clerk"] => :clerk
@@ -69,7 +68,6 @@ pub fn Desk.answer(edit self, typed: [u8]) -> Text {
       "You lay down your pen."
     }
     :help => pages.help
-    :dictionary => reference.dictionary()
     :look_up => look_up_each(typed)
     :farm => reference.ledger(@game)
     :clerk => @clerk()
@@ -104,10 +102,11 @@ pub fn meaning_leaves_no_trace(start: Desk, one: [u8], other: [u8]) -> ProofOnly
   )
 }
 
-// Looks up each word after the command, as it would reach the page.
+// Looks up each word after the command, as it would reach the page, or else lists them all.
 fn look_up_each(typed: [u8]) -> Text {
-  asked = typed.words().list()
-  asked[1..].map(word => reference.look_up(script.ink(word).utf8_lossy())).join("\n")
+  asked = letter.words_on_the_page(typed)[1..]
+  if asked.is_empty() { return reference.dictionary() }
+  asked.map(marks => reference.look_up(marks)).join("\n")
 }
 
 fn Desk.send(edit self) -> Text {

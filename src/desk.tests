@@ -176,6 +176,10 @@ test "a stop or an \"a\" doesn't keep a word from being looked up" {
   expect after([each("words goat, beet", "words a goat; a beet.")]) == after(["words goat beet"])
 }
 
+test "asking about nothing that reaches the page lists all his words" {
+  expect after([each("words", "words a", "words ,", "WORDS . a!")]) == reference.dictionary()
+}
+
 test "any line's words are looked up just as they would stand in a letter" (seed: Int) {
   var rng = random.new(seed)
   line = model.draw_line(edit rng)

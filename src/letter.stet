@@ -97,6 +97,11 @@ spec fn capital_vowels_in(typed: [u8]) -> Int {
   typed.count(key => key is 'A' | 'E' | 'I' | 'O' | 'U')
 }
 
+// The words that a typed line would leave in a letter, whether or not he could read them.
+pub fn words_on_the_page(typed: [u8]) -> List<Text> {
+  orders_in(script.ink(typed)).flat_map(order => order.words)
+}
+
 fn orders_in(marks: [u8]) -> List<Order> {
   claim result.map(order => order.words) == words_by_order(marks.split_where(mark => is_stop(mark)))
   claim letters_in(result) == letters(marks) by { splitting_keeps_letters(marks) }
