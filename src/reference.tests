@@ -11,6 +11,10 @@ test "looking marks up gives each word's season and sense" {
   expect look_up("zbr") == "Hobb knows no verb or thing like \"zbr\"."
 }
 
+test "a word that's its own plural is listed once" {
+  expect look_up("shep") == "\"shep\" could be:\n  sheep  spring  beast"
+}
+
 test "the ledger has the crops, the jobs and all that's on Hobb's mind" {
   var state = Game(1), sent = Letter()
   sent.write("sOw bEEts")
