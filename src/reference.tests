@@ -1,4 +1,5 @@
 import ./letter { Letter }
+import ./model
 
 test "the dictionary groups words that look alike" {
   expect dictionary().contains("mend/mind")
@@ -13,6 +14,15 @@ test "looking marks up gives each word's season and sense" {
 
 test "a word that's its own plural is listed once" {
   expect look_up("shep") == "\"shep\" could be:\n  sheep  spring  beast"
+}
+
+test "any way to write a word lists every word that it could be, once each" {
+  verbs = Verb.all.map(verb => copy verb.name)
+  known = Set.of(verbs + model.names.map(name => copy name.noun)).keys()
+  for marks in known.flat_map(word => model.ways_to_write(word)) {
+    shown = look_up(marks).lines()[1..].map(row => copy row.words().list()[0])
+    expect shown.sorted() == known.filter(word => model.ways_to_write(word).has(marks)).sorted()
+  }
 }
 
 test "the ledger has the crops, the jobs and all that's on Hobb's mind" {
