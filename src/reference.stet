@@ -33,7 +33,8 @@ pub fn look_up(marks: Str) -> Text {
   }
 
   for noun in lexicon.nouns.filter(noun => script.fits(marks, noun.text)) {
-    rows.push([noun.text, season_name(noun.thing.season), noun.thing.kind.name])
+    // A word may be its own plural.
+    rows.push_unique([noun.text, season_name(noun.thing.season), noun.thing.kind.name])
   }
 
   if rows.is_empty() {
