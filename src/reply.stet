@@ -65,9 +65,13 @@ pub fn Reply.marks(self) -> List<u8> {
   claim result.filter(letter => not is_any_vowel(letter))
     == @plain.bytes.filter(letter => not is_any_vowel(letter))
 
+  // A vowel that he sends is really in his word, and at that place.
+  claim drops_only_vowels(@plain.bytes, result)
+
   var page = List<u8>(), spent = 0
   for at, letter in @plain.bytes {
     invariant page.count(mark => is_any_vowel(mark)) == spent <= 3
+    invariant drops_only_vowels(@plain.bytes[..at], page)
 
     if not script.is_vowel(letter.lower_ascii()) {
       page.push(letter)
@@ -78,6 +82,15 @@ pub fn Reply.marks(self) -> List<u8> {
   }
 
   page
+}
+
+// Whether the page can be made from the plain text by leaving out vowels, and in no other way.
+spec fn drops_only_vowels(plain: [u8], page: [u8]) -> Bool {
+  if plain.size == 0 { return page.size == 0 }
+  last = plain[plain.size - 1]
+  earlier = plain[..plain.size - 1]
+  (page.last() == last and drops_only_vowels(earlier, page[..page.size - 1]))
+    or (is_any_vowel(last) and drops_only_vowels(earlier, page))
 }
 
 spec fn is_any_vowel(letter: u8) -> Bool {
