@@ -1,7 +1,8 @@
 # Notes
 
 ## Open questions about the spec
-None.
+1. Should the rent be out of reach without vowels? Today it often isn't. A player who spends none, but picks plurals and small words that steer Hobb and leaves out what he'd misread, pays it in 54% of years 0 to 99,999, such as year 1. Even one who never thinks ahead pays it in years 19932 and 45349. A higher rent would make vowels matter more, since with them each of those years can bring over 200s.
+2. Should Hobb or `help` warn that February's new jobs can't wait? They cost 3s after one letter, while `help` speaks only of two, so a player who's near the rent can lose the farm by them. Today only `farm` says "Last chance". The alternatives are to say so in February's heading, or to let them lapse for nothing.
 
 ## Rules that must always hold
 1. The steward's reading has exactly the consonants that I wrote, in order.
@@ -20,14 +21,16 @@ None.
 - An order is a verb and a thing, with or without a determiner that agrees with it. Marks that make no such sentence are refused at the desk, with the rest of their line, and cost nothing.
 - A line with several things wrong is refused for the first order that can't be added: for want of room, or else of vowels, or else of a reading.
 - A line that's refused for its vowels is told how many capital A, E, I, O and U it has, in every order, even one that Hobb couldn't read. It's also told what the letter has left without that line, as a blank line shows.
-- Y is a consonant. A word with no consonants, such as "a", vanishes.
+- Y is a consonant. A word with no consonants, such as "a", vanishes, unless its vowel is smuggled.
+- `words` splits what follows it as a letter would, and lists each look-alike once. If none of it would reach the page, it lists all his words.
 - A verb or noun that's spelled out in full outranks any score. Otherwise no vowel could tell `bat` from boat. Agreement still comes first, so `sm bat` is some bait.
 - The second-best reading differs in its verb or its thing, and not just in number or determiner.
 - He reads a whole letter before he does any of it.
 - Each month's fancy, which he confesses in a postscript, weighs 6, then 4, then 2. A thing that he handled last month, or whose job is open, weighs 2. Weights for one word don't add up.
-- His fancy is a look-alike of a word in that month's new jobs, or of one of the farm's crops.
+- His fancy is a look-alike of a word in that month's new jobs, or of one of the farm's crops. It's never one of those words itself, and if that leaves none, as in March of year 17, he has no fancy and no postscript.
 - He spends his own vowels on the thing in each new job, and on his fancy.
-- Two jobs turn up each month. One can wait for two letters, but not past February. A job for something that's been sold goes away, with no reward or penalty.
+- Two jobs turn up each month. One can wait for two letters, but not past February. A job for something that's been sold goes away, or never turns up, with no reward or penalty.
+- Any beast or gear that the farm has sold counts as sold until it's bought back. An order to do anything else with it comes to nothing, and costs nothing.
 - Crops are sown in spring, weeded in summer and reaped in autumn. December's frost takes the rest. Sheep are shorn once, in summer.
 - Beasts cost 6s and gear 4s, and they sell for half. He buys neither on credit, but other costs can take the purse below nothing.
 - An order that's neither a job nor farm work is attempted anyway, and costs from 0s to 3s.
