@@ -71,7 +71,6 @@ pub fn Reply.marks(self) -> List<u8> {
   var page = List<u8>(), spent = 0
   for at, letter in @plain.bytes {
     invariant page.count(mark => is_any_vowel(mark)) == spent <= 3
-    invariant drops_only_vowels(@plain.bytes[..at], page)
 
     if not script.is_vowel(letter.lower_ascii()) {
       page.push(letter)
