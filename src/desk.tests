@@ -153,6 +153,70 @@ test "the year ends after twelve letters" {
   expect session.say([each("send", "milk the goat")]).starts_with("The year is over.")
 }
 
+// What follows Hobb's letter: the month ahead, or rent day.
+fn heading_of(page: Str) -> Str {
+  page.split_text("\n\n").last() else panic("a page has a part")
+}
+
+// Every job of year 7 up to January, and two crops, which leave 154s for February.
+const year_7_to_january: List<Text> = [
+  "mEnd the gate, mEnd the net, sow the beans, sow the beets",
+  "mInd the goat, shoo the hare",
+  "greet the curate, share the bun",
+  "mend the boat, rope the bUll, weed the beans, weed the bEets",
+  "mend the wEll, pAint the cart",
+  "paint the bArn, shoo the bat",
+  "grEet the baron, read the bill, reap the beans, reap the bEets",
+  "shOO the elk, mend the wall",
+  "mend the dock, feed the pig",
+  "sew the coat, mEnd the bOOt",
+  "feed the crone, feed the duck, sell the bEans, sell the bEets",
+]
+
+test "February's heading warns of the new jobs, which can win or lose the farm" {
+  var session = Desk(7), page = ""
+  for line in year_7_to_january { page = session.say([line, "send"]) }
+  expect heading_of(page) == """
+    === February, in winter. Purse 154s, rent 150s ===
+    This is your last letter. Each job still open after it, old or new, costs 3s.
+    Time to sell the harvest, before the rent falls due. Your orders?
+    """
+
+  (last_letter, ending) = each(
+    ("", "Purse 148s, rent 150s ===\n  The farm is lost."),
+    ("bUy the bran, feed the nun", "Purse 164s, rent 150s ===\n  The farm is yours"),
+  )
+
+  expect heading_of(session.say([last_letter, "send"])).starts_with("=== Rent day. {ending}")
+}
+
+test "help says that February's new jobs have only one letter" {
+  expect answers_to(["help"])[0].split_text("\n\n").last() == """
+    Each job that he marks with * earns 5s, or costs 3s if it waits out two letters.
+    No job can wait past February, so that month's new jobs have only one letter.
+    A crop is sown (1s), reaped and sold (9s, with 6s more if it was weeded and 3s
+    more in winter). The goat's milk brings 2s a month, and the sheep's wool 6s.
+    """
+}
+
+test "February's warning follows the clerk, and isn't repeated over the draft" {
+  var session = Desk(4, has_clerk: true), page = ""
+  for _ in 0..11 { page = session.answer("send") }
+  expect page.ends_with("""
+      P.S. I am sure the barn has moved a little to the left.
+
+    === February, in winter. Purse -50s, rent 150s ===
+    This is your last letter. Each job still open after it, old or new, costs 3s.
+    Time to sell the harvest, before the rent falls due. Your orders?
+    """)
+
+  for line in ["farm", "milk the gOat", "", "undo", "send", "send"] {
+    expect not session.answer(line).contains("last letter")
+  }
+
+  expect session.game.farm.purse == -62
+}
+
 test "no line upsets the desk, or reaches the screen unescaped" (line: List<u8>) {
   var session = Desk(1)
   expect not session.answer(concat(["milk the ", line])).has(27)
