@@ -1,5 +1,7 @@
 import random
+import ./game { Month, Report }
 import ./grammar
+import ./jobs { Job }
 import ./lexicon { Season, Verb }
 import ./model { Scored }
 import ./steward { Circumstances, Topic }
@@ -215,6 +217,71 @@ test "February's warning follows the clerk, and isn't repeated over the draft" {
   }
 
   expect session.game.farm.purse == -62
+}
+
+// How many letters a player who has read `help` expects to have, for a job that's new this month.
+fn letters_promised(month: Month) -> Int {
+  help = after(["help"])
+  expect help.contains("costs 3s if it waits out two letters")
+  if help.contains("past {month.title}, so that month's new jobs have only one letter") {
+    1
+  } else {
+    2
+  }
+}
+
+test "in any year, a job costs 3s just when help says that it will" (seed: Int) {
+  var session = Desk(seed), rng = random.new(seed), letters_left = Map<Job, Int>()
+  for month in Month.all {
+    for job in session.game.report.new_jobs { letters_left[job] = letters_promised(month) }
+    for job in letters_left.keys() {
+      match rng.below(6) {
+        0 => _ = session.answer("{job.deed.verb.name} the {job.deed.thing.name}")
+        1 => _ = session.answer("sell the {job.deed.thing.name}")
+        else => {}
+      }
+    }
+
+    before = session.game.farm.purse
+    _ = session.answer("send")
+
+    // What his readings earned or cost is their own affair. Any other loss has to be a job's.
+    Report { readings, outcomes, .. } = session.game.report
+    done = readings.map(found => found.best.reading.deed())
+    letters_left.retain(
+      (job, _) => not done.has(job.deed) and not session.game.farm.has_sold(job.deed.thing)
+    )
+    for _, edit left in letters_left { left -= 1 }
+    due = letters_left.keys().filter(job => letters_left[job] == 0)
+    letters_left.retain((_, left) => left > 0)
+
+    earned = outcomes[..readings.size].sum(outcome => outcome.shillings)
+    expect session.game.farm.purse == before + earned - 3 * due.size
+    expect outcomes[readings.size..]
+        .filter(outcome => outcome.shillings != 0)
+        .map(outcome => outcome.remark)
+      == due.map(job => job.regret)
+  }
+
+  expect letters_left.is_empty()
+}
+
+test "in any year, a heading warns just when the next letter is the last" (
+  seed: Int,
+  has_clerk: Bool,
+) {
+  warning = "This is your last letter. Each job still open after it, old or new, costs 3s."
+  var session = Desk(seed, has_clerk), rng = random.new(seed)
+  var page = session.greeting()
+  while not session.game.is_over {
+    _ = session.fill_letter(edit rng)
+    next_page = session.answer("send")
+    expect page.count(warning) == Int(session.game.is_over)
+    expect (heading_of(page).lines()[1] == warning) == session.game.is_over
+    page = next_page
+  }
+
+  expect not page.contains(warning)
 }
 
 test "no line upsets the desk, or reaches the screen unescaped" (line: List<u8>) {

@@ -1,3 +1,4 @@
+import ./pages
 import ./script
 
 fn Game.post(edit self, typed: Str) -> Report {
@@ -174,4 +175,8 @@ test "in February every job is on its last chance" {
   var game = Game(1)
   game.wait_until(:february)
   expect game.open_jobs.map(open => open.is_last_chance) == [true, true, true, true]
+}
+
+test "February's heading warns even if no job is open" {
+  expect pages.outlook(quiet(:february)).contains("\nThis is your last letter. ")
 }
