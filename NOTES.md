@@ -2,7 +2,6 @@
 
 ## Open questions about the spec
 1. Should the rent be out of reach without vowels? Today it often isn't. A player who spends none, but picks plurals and small words that steer Hobb and leaves out what he'd misread, pays it in 54% of years 0 to 99,999, such as year 1. Even one who never thinks ahead pays it in years 19932 and 45349. A higher rent would make vowels matter more, since with them each of those years can bring over 200s.
-2. Should Hobb or `help` warn that February's new jobs can't wait? They cost 3s after one letter, while `help` speaks only of two, so a player who's near the rent can lose the farm by them. Today only `farm` says "Last chance". The alternatives are to say so in February's heading, or to let them lapse for nothing.
 
 ## Rules that must always hold
 1. The steward's reading has exactly the consonants that I wrote, in order.
@@ -13,6 +12,7 @@
 6. The game is fair: with well-spent vowels I can get any job that he asks about done, and pay the rent.
 7. A refusal's numbers are true of the line that I typed and of my letter as it stands.
 8. A refused line costs nothing, and leaves my letter as it was.
+9. No job costs me anything sooner than `help` says that it will.
 
 ## Other rules that a player would notice
 - An order is typed in plain English or in bare consonants, as the player likes. Small vowels fade, and CAPITAL ones are smuggled.
@@ -30,6 +30,7 @@
 - His fancy is a look-alike of a word in that month's new jobs, or of one of the farm's crops. It's never one of those words itself, and if that leaves none, as in March of year 17, he has no fancy and no postscript.
 - He spends his own vowels on the thing in each new job, and on his fancy.
 - Two jobs turn up each month. One can wait for two letters, but not past February. A job for something that's been sold goes away, or never turns up, with no reward or penalty.
+- February's heading warns that it's the last letter, and that each job still open after it costs 3s. It does so even if no job is open, and no other heading does.
 - Any beast or gear that the farm has sold counts as sold until it's bought back. An order to do anything else with it comes to nothing, and costs nothing.
 - Crops are sown in spring, weeded in summer and reaped in autumn. December's frost takes the rest. Sheep are shorn once, in summer.
 - Beasts cost 6s and gear 4s, and they sell for half. He buys neither on credit, but other costs can take the purse below nothing.

@@ -46,6 +46,7 @@ pub const help: Text = """
   A tie goes to whichever comes first in the alphabet.
 
   Each job that he marks with * earns {jobs.reward}s, or costs {jobs.penalty}s if it waits out two letters.
+  No job can wait past February, so that month's new jobs have only one letter.
   A crop is sown ({farm.seed_price}s), reaped and sold ({farm.crop_price}s, with {farm.weeding_bonus}s more if it was weeded and {farm.winter_bonus}s
   more in winter). The goat's milk brings {farm.milk_price}s a month, and the sheep's wool {farm.wool_price}s.
   """
@@ -59,8 +60,13 @@ pub fn outlook(state: Game) -> Text {
   }
 
   season = state.month.season
-  "=== {state.month.title}, in {season.name}. {money} ===\n{almanac(season)}"
+  var page = "=== {state.month.title}, in {season.name}. {money} ===\n"
+  if state.month == :february { page.add("{last_letter_warning}\n") }
+  page + almanac(season)
 }
+
+const last_letter_warning: Text =
+  "This is your last letter. Each job still open after it, old or new, costs {jobs.penalty}s."
 
 pub const after_the_end: Text = "Type second, clerk or quit."
 
