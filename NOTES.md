@@ -1,7 +1,7 @@
 # Notes
 
 ## Open questions about the spec
-1. Should the rent be out of reach without vowels? Today it often isn't. A player who spends none, but picks plurals and small words that steer Hobb and leaves out what he'd misread, pays it in 54% of years 0 to 99,999, such as year 1. Even one who never thinks ahead pays it in years 19932 and 45349. A higher rent would make vowels matter more, since with them each of those years can bring over 200s.
+None.
 
 ## Rules that must always hold
 1. The steward's reading has exactly the consonants that I wrote, in order.
@@ -36,4 +36,5 @@
 - Beasts cost 6s and gear 4s, and they sell for half. He buys neither on credit, but other costs can take the purse below nothing.
 - An order that's neither a job nor farm work is attempted anyway, and costs from 0s to 3s.
 - Only the purse counts on rent day: 150s keeps the farm, and 200s is a triumph.
+- The rent needn't take vowels. A player who steers Hobb by plurals, small words and foresight alone can pay it in many years, and deserves the farm.
 - A game isn't saved. It ends with `quit`, or at the end of the input.
