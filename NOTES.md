@@ -13,6 +13,7 @@ None.
 7. A refusal's numbers are true of the line that I typed and of my letter as it stands.
 8. A refused line costs nothing, and leaves my letter as it was.
 9. No job costs me anything sooner than `help` says that it will.
+10. A verb for seasonal farm work is in season just when that work can be done: spring for sow, summer for weed and shear, and autumn for reap.
 
 ## Other rules that a player would notice
 - An order is typed in plain English or in bare consonants, as the player likes. Small vowels fade, and CAPITAL ones are smuggled.

@@ -137,6 +137,22 @@ test "Hobb shows his second-best reading, and why it lost" {
     """
 }
 
+test "the work that the heading calls for scores 2 for its verb" {
+  var session = Desk(7)
+  expect session.say(["send", "send", "send", "weed the corn, shear the sheep", "send", "second"])
+    == """
+        wd th crn   best:    weed the corn    7 = sense 3 + season 4
+                    second:  wed the crone    3 = sense 3
+        shr th shp  best:    shear the sheep  9 = sense 3 + season 2 + mind 4
+                    second:  shear the ship   8 = season 4 + mind 4
+      """
+
+  expect session.say(["send", "send", "reap the corn", "send", "second"]) == """
+      rp th crn  best:    reap the corn   5 = sense 3 + season 2
+                 second:  reap the acorn  4 = season 4
+    """
+}
+
 test "asking for the second-best reading changes nothing" {
   var session = Desk(1)
   _ = session.say(["milk the goat", "send", "sow beets"])
@@ -301,6 +317,24 @@ test "the clerk restores Hobb's vowels, on request or always" {
 test "a word is looked up as it would reach the page" {
   expect after(["words goat"]).contains("gate")
   expect after(["Words gOat"]) == "\"got\" could be:\n  goat  spring  beast"
+}
+
+test "the verbs for seasonal work are looked up with their seasons" {
+  expect answers_to(["words sow weed shear reap"])[0] == """
+    "sw" could be:
+      saw  autumn  verb, makes sense with: building
+      sew  winter  verb, makes sense with: gear
+      sow  spring  verb, makes sense with: crop
+    "wd" could be:
+      wed   spring  verb, makes sense with: person
+      weed  summer  verb, makes sense with: crop
+    "shr" could be:
+      share  winter  verb, makes sense with: crop, goods
+      shear  summer  verb, makes sense with: beast
+    "rp" could be:
+      reap  autumn  verb, makes sense with: crop
+      rope  spring  verb, makes sense with: beast, gear
+    """
 }
 
 test "a stop or an \"a\" doesn't keep a word from being looked up" {
