@@ -68,6 +68,12 @@ pub fn Farm.work(edit self, deed: Deed, season: Season) -> Outcome? {
       == (((old self).has_sold(other) or (old @stock).has(other)) and not @stock.has(other))
   }
 
+  // Seasonal work gets done just when its verb is in season, so that Hobb's scores favor it then.
+  claim if is_waiting(old self, deed) { is_done(self, deed) == (deed.verb.season == season) }
+  claim if is_seasonal(deed) and deed.verb.season != season {
+    identical(self, old self) and result?.shillings == 0
+  }
+
   Deed { verb, thing } = deed
   if @has_sold(thing) and verb != :buy {
     return Outcome { remark: "We sold the #. I went and looked at the empty place." }
@@ -83,6 +89,29 @@ pub fn Farm.work(edit self, deed: Deed, season: Season) -> Outcome? {
     (:milk, _) if thing == :goat => @milk_goat()
     (:shear, _) if thing == :sheep => @shear_sheep(season)
     else => none
+  }
+}
+
+spec fn is_seasonal(deed: Deed) -> Bool {
+  (deed.verb is :sow | :weed | :reap and deed.thing.kind == :crop)
+    or (deed.verb == :shear and deed.thing == :sheep)
+}
+
+// It's seasonal work that nothing but the season could hold up.
+spec fn is_waiting(farm: Farm, deed: Deed) -> Bool {
+  is_seasonal(deed)
+    and not is_done(farm, deed)
+    and not farm.has_sold(deed.thing)
+    and if deed.verb is :weed | :reap { farm.crops.has(deed.thing) }
+}
+
+spec fn is_done(farm: Farm, deed: Deed) -> Bool {
+  match deed.verb {
+    :sow => farm.crops.has(deed.thing)
+    :weed => farm.crops.get(deed.thing)?.is_weeded == true
+    :reap => farm.crops.get(deed.thing)?.is_reaped == true
+    :shear => farm.are_sheep_shorn
+    else => false
   }
 }
 
