@@ -56,6 +56,8 @@ pub type Game {
   claim every open in @open_jobs { not @farm.has_sold(open.job.deed.thing) }
 
 pub fn Game.new(seed: Int) -> Game {
+  claim every open in result.open_jobs { not open.is_last_chance }
+
   var game = Game { seed }
   game.begin(:march)
   game
@@ -106,17 +108,42 @@ pub fn Game.send(edit self, sent: Letter) {
       and reading == found.best.reading
   }
 
+  // Beyond what its orders come to, a letter costs only 3s for a job that was on its last chance.
+  claim @farm.purse == old @farm.purse + @report.outcomes.sum(told => told.shillings)
+  claim every at in sent.orders.size..@report.outcomes.size {
+    @report.outcomes[at].shillings == 0 or is_penalty(@report.outcomes[at], old @open_jobs)
+  }
+
+  // Until February, a job isn't on its last chance before it has waited out a letter.
+  claim every open in @open_jobs {
+    if open.is_last_chance and @month != :february {
+      any earlier in old @open_jobs { earlier.job == open.job }
+    }
+  }
+
   readings = read_letter(@steward, sent)
   @report = Report { readings }
   @steward.let_thoughts_fade()
-  for found in readings { @carry_out(found.best.reading) }
+  for at, found in readings {
+    invariant @report.outcomes.size == at
+    invariant @farm.purse == old @farm.purse + @report.outcomes.sum(told => told.shillings)
+    invariant every open in @open_jobs { (old @open_jobs).has(open) }
+
+    @carry_out(found.best.reading)
+  }
 
   @age_jobs()
   if Month.all.get(Int(@month) + 1) is some(next) { @begin(next) } else { @is_over = true }
 }
 
+spec fn is_penalty(told: Outcome, open_jobs: [OpenJob]) -> Bool {
+  told.shillings == -3
+    and any open in open_jobs { open.is_last_chance and told.remark == open.job.regret }
+}
+
 fn Game.carry_out(edit self, reading: Reading) {
   claim @report.readings == old @report.readings
+  claim every open in @open_jobs { (old @open_jobs).has(open) }
 
   // It's the deed that he read that's tried as a job, as farm work, and last as an antic.
   claim before Game.finish_job(_, tried) { tried == reading.deed() }
@@ -170,6 +197,15 @@ fn Game.record(edit self, take outcome: Outcome) {
 }
 
 fn Game.age_jobs(edit self) {
+  claim @report.outcomes.size >= old @report.outcomes.size
+  claim every at in old @report.outcomes.size..@report.outcomes.size {
+    is_penalty(@report.outcomes[at], old @open_jobs)
+  }
+
+  claim every open in @open_jobs {
+    any earlier in old @open_jobs { earlier.job == open.job }
+  }
+
   for open in replace(edit @open_jobs, []) {
     if open.is_last_chance {
       @record(Outcome { remark: open.job.regret, shillings: -jobs.penalty })
