@@ -14,19 +14,27 @@ None.
 8. A refused line costs nothing, and leaves my letter as it was.
 9. No job costs me anything sooner than `help` says that it will.
 10. A verb for seasonal farm work is in season just when that work can be done: spring for sow, summer for weed and shear, and autumn for reap.
+11. In a list, every thing gets the same verb, and no thing comes twice. Singular and plural are the same thing.
+12. An order of one thing is read and carried out just as it would be if there were no lists.
 
 ## Other rules that a player would notice
 - An order is typed in plain English or in bare consonants, as the player likes. Small vowels fade, and CAPITAL ones are smuggled.
 - A smuggled vowel keeps its place: between the same consonants, and in order. He may add others beside it, so `gat` can be gate or goat.
 - The second-best reading is shown only after a letter is sent.
-- An order is a verb and a thing, with or without a determiner that agrees with it. Marks that make no such sentence are refused at the desk, with the rest of their line, and cost nothing.
-- A line with several things wrong is refused for the first order that can't be added: for want of room, or else of vowels, or else of a reading.
+- "And" is any word that reaches the page as `nd` or `and`. It stays on the page and in the reading, and its capital A costs a vowel.
+- A line is cut into parts at `.`, `,`, `;` and `!`, and before each "and". Blank parts are dropped.
+- Leaving its "and" aside, a part is a list item if it's one word, or two of which the first could be a determiner. It joins the order before it on that line, unless `.`, `;` or `!` comes between. Any other part begins a new order, which keeps its "and".
+- Where commas came before a list item, the page and the reading show one comma and a space.
+- A letter holds four orders and six things, and each part counts as a thing. The draft's "orders left" is how many more orders of one thing would fit. `undo` strikes out the last order, with its whole list.
+- An order is a verb and one or more things, each with or without a determiner that agrees with it. Marks that make no such sentence are refused at the desk, with the rest of their line, and cost nothing.
+- A line with several things wrong is refused for the first order that can't be added: for a fifth order, or else a seventh thing, or else too many vowels, or else its first part that Hobb can't read, or else for naming a thing twice. A bare "and" is an order with no verb or thing.
 - A line that's refused for its vowels is told how many capital A, E, I, O and U it has, in every order, even one that Hobb couldn't read. It's also told what the letter has left without that line, as a blank line shows.
 - Y is a consonant. A word with no consonants, such as "a", vanishes, unless its vowel is smuggled.
-- `words` splits what follows it as a letter would, and lists each look-alike once. If none of it would reach the page, it lists all his words.
-- A verb or noun that's spelled out in full outranks any score. Otherwise no vowel could tell `bat` from boat. Agreement still comes first, so `sm bat` is some bait.
-- The second-best reading differs in its verb or its thing, and not just in number or determiner.
-- He reads a whole letter before he does any of it.
+- `words` splits what follows it at spaces and stops, as a letter would, and lists each look-alike once. If none of it would reach the page, it lists all his words.
+- A verb or noun that's spelled out in full outranks any score. Otherwise no vowel could tell `bat` from boat. Agreement still comes first, so `sm bat` is some bait. So does naming different things, so `sll cat nd cat` is the cat and the coat.
+- In a list, the verb's season and mind count once, and each thing adds its own sense, season and mind. The verb and each noun count one apiece as spelled out. A tie goes to the whole sentence that's first in the alphabet.
+- The second-best reading differs in its verb or in which things it names, and not just in number, determiner or their places in a list.
+- He reads a whole letter before he does any of it. He does a list's verb to each thing from left to right, and each is paid, charged, reported and remembered as an order of its own would be.
 - Each month's fancy, which he confesses in a postscript, weighs 6, then 4, then 2. A thing that he handled last month, or whose job is open, weighs 2. Weights for one word don't add up.
 - His fancy is a look-alike of a word in that month's new jobs, or of one of the farm's crops. It's never one of those words itself, and if that leaves none, as in March of year 17, he has no fancy and no postscript.
 - He spends his own vowels on the thing in each new job, and on his fancy.
