@@ -1,6 +1,7 @@
 import random
 import ./game { Month, Report }
 import ./grammar
+import ./helpers { deeds_in }
 import ./jobs { Job }
 import ./lexicon { Season, Verb }
 import ./model { Scored }
@@ -263,7 +264,7 @@ test "in any year, a job costs 3s just when help says that it will" (seed: Int) 
 
     // What his readings earned or cost is their own affair. Any other loss has to be a job's.
     Report { readings, outcomes, .. } = session.game.report
-    done = readings.map(found => found.best.reading.deed())
+    done = readings.flat_map(found => deeds_in(found.best.reading))
     letters_left.retain(
       (job, _) => not done.has(job.deed) and not session.game.farm.has_sold(job.deed.thing)
     )
@@ -271,9 +272,9 @@ test "in any year, a job costs 3s just when help says that it will" (seed: Int) 
     due = letters_left.keys().filter(job => letters_left[job] == 0)
     letters_left.retain((_, left) => left > 0)
 
-    earned = outcomes[..readings.size].sum(outcome => outcome.shillings)
+    earned = outcomes[..done.size].sum(outcome => outcome.shillings)
     expect session.game.farm.purse == before + earned - 3 * due.size
-    expect outcomes[readings.size..]
+    expect outcomes[done.size..]
         .filter(outcome => outcome.shillings != 0)
         .map(outcome => outcome.remark)
       == due.map(job => job.regret)

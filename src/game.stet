@@ -3,7 +3,7 @@ import random
 import ./antics
 import ./fancies
 import ./farm { Farm, Outcome }
-import ./grammar { Deed, Reading }
+import ./grammar { Deed, Task }
 import ./jobs { Job }
 import ./letter { Letter }
 import ./lexicon { Season }
@@ -92,25 +92,28 @@ fn read_letter(reader: Circumstances, sent: Letter) -> List<Interpretation> {
   sent.orders.map(order => reader.interpret(order) else panic("a letter's orders have readings"))
 }
 
+// What the best readings tell him to do, order by order and from left to right.
+fn tasks_in(readings: [Interpretation]) -> List<Task> {
+  readings.flat_map(found => found.best.reading.tasks())
+}
+
 // Plays one month, and leaves a new report.
 pub fn Game.send(edit self, sent: Letter) {
   require not @is_over
   claim is_read_by(@report.readings, old @steward, sent)
 
-  // He carries out the best reading of each order, once and in turn, and nothing else.
+  // He carries out each thing in each order's best reading, once and in turn, and nothing else.
   claim never uses Game.finish_job except [Game.carry_out]
   claim never uses Farm.work except [Game.carry_out]
   claim never uses antics.attempt except [Game.carry_out]
-  claim Game.carry_out.calls.size == sent.orders.size
-  claim before Game.carry_out(_, reading) {
-    sent.orders.get(Game.carry_out.calls.size) is some(order)
-      and (old @steward).interpret(order) is some(found)
-      and reading == found.best.reading
+  claim Game.carry_out.calls.size == sent.things_named()
+  claim before Game.carry_out(_, task) {
+    tasks_in(read_letter(old @steward, sent)).get(Game.carry_out.calls.size) == task
   }
 
   // Beyond what its orders come to, a letter costs only 3s for a job that was on its last chance.
   claim @farm.purse == old @farm.purse + @report.outcomes.sum(told => told.shillings)
-  claim every at in sent.orders.size..@report.outcomes.size {
+  claim every at in sent.things_named()..@report.outcomes.size {
     @report.outcomes[at].shillings == 0 or is_penalty(@report.outcomes[at], old @open_jobs)
   }
 
@@ -124,12 +127,12 @@ pub fn Game.send(edit self, sent: Letter) {
   readings = read_letter(@steward, sent)
   @report = Report { readings }
   @steward.let_thoughts_fade()
-  for at, found in readings {
+  for at, task in tasks_in(readings) {
     invariant @report.outcomes.size == at
     invariant @farm.purse == old @farm.purse + @report.outcomes.sum(told => told.shillings)
     invariant every open in @open_jobs { (old @open_jobs).has(open) }
 
-    @carry_out(found.best.reading)
+    @carry_out(task)
   }
 
   @age_jobs()
@@ -141,48 +144,48 @@ spec fn is_penalty(told: Outcome, open_jobs: [OpenJob]) -> Bool {
     and any open in open_jobs { open.is_last_chance and told.remark == open.job.regret }
 }
 
-fn Game.carry_out(edit self, reading: Reading) {
+fn Game.carry_out(edit self, task: Task) {
   claim @report.readings == old @report.readings
   claim every open in @open_jobs { (old @open_jobs).has(open) }
 
   // It's the deed that he read that's tried as a job, as farm work, and last as an antic.
-  claim before Game.finish_job(_, tried) { tried == reading.deed() }
+  claim before Game.finish_job(_, tried) { tried == task.deed() }
   claim before Farm.work(_, tried, season) {
-    tried == reading.deed() and season == old @month.season and Game.finish_job returned none
+    tried == task.deed() and season == old @month.season and Game.finish_job returned none
   }
 
-  claim before antics.attempt(tried) { tried == reading.deed() and Farm.work returned none }
+  claim before antics.attempt(tried) { tried == task.deed() and Farm.work returned none }
 
   // One thing comes of it, which he reports and enters in the books.
   claim @report.outcomes.last() is some(told)
     and @report.outcomes == old @report.outcomes + [told]
     and @farm.purse == old @farm.purse + told.shillings
 
-  claim (any Game.finish_job(_, _) returned done { is_told(done, reading, @report) })
-    or (any Farm.work(_, _, _) returned done { is_told(done, reading, @report) })
-    or (any antics.attempt(_) returned done { is_told(done, reading, @report) })
+  claim (any Game.finish_job(_, _) returned done { is_told(done, task, @report) })
+    or (any Farm.work(_, _, _) returned done { is_told(done, task, @report) })
+    or (any antics.attempt(_) returned done { is_told(done, task, @report) })
 
   // The right order for an open job is never wasted.
-  claim if (old @open_jobs).any(open => open.job.deed == reading.deed()) {
+  claim if (old @open_jobs).any(open => open.job.deed == task.deed()) {
     @farm.purse == old @farm.purse + 5
   }
 
-  deed = reading.deed()
+  deed = task.deed()
   outcome = @finish_job(deed) else @farm.work(deed, @month.season) else antics.attempt(deed)
 
   // A job leaves the farm with the thing that needed it.
   @open_jobs.retain(open => not @farm.has_sold(open.job.deed.thing))
 
-  @record(Outcome { ..outcome, remark: outcome.remark.replace("#", reading.noun.text) })
+  @record(Outcome { ..outcome, remark: outcome.remark.replace("#", task.noun.text) })
   @steward.think_of(:thing(deed.thing), passing_thought)
 }
 
 // The report ends with this outcome, and names the thing as he read it.
-spec fn is_told(outcome: Outcome?, reading: Reading, report: Report) -> Bool {
+spec fn is_told(outcome: Outcome?, task: Task, report: Report) -> Bool {
   outcome is some(done)
     and report.outcomes.last() is some(told)
     and told.shillings == done.shillings
-    and told.remark == done.remark.replace("#", reading.noun.text)
+    and told.remark == done.remark.replace("#", task.noun.text)
 }
 
 fn Game.finish_job(edit self, deed: Deed) -> Outcome? {

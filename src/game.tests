@@ -1,3 +1,4 @@
+import ./helpers { deeds_in, order_of }
 import ./pages
 import ./script
 
@@ -128,8 +129,8 @@ test "three vowels can get any job done, whatever is on his mind" {
       .flat_map(noun => ways_to_write("{job.deed.verb.name} {noun.text}"))
 
     expect ways.any(way => {
-      found = Circumstances { season: :spring }.interpret(grammar.Order(way)) else return false
-      found.best.reading.deed() == job.deed
+      found = Circumstances { season: :spring }.interpret(order_of(way)) else return false
+      deeds_in(found.best.reading) == [job.deed]
         and (found.second?.appeal.spelled_out else -1) < found.best.appeal.spelled_out
     })
   }

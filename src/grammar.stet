@@ -1,66 +1,120 @@
-// An order is a verb and a noun, with or without a determiner between them. This module finds every
-// such sentence that some marks could stand for.
+// An order is a verb and a list of nouns, each with or without a determiner. This module finds
+// every such sentence that some marks could stand for.
 import ./lexicon { Determiner, Noun, Thing, Verb }
 import ./script
 
-// One order as it stands on the page, word by word.
-pub data Order { words: List<Text> }
+// Some words of an order, as they stand on the page.
+pub data Part { words: List<Text>, follows_comma: Bool = false }
 
-pub fn Order.new(marks: Str) -> Order {
-  claim result.words == marks.word_list()
+// One order as it stands on the page. Its first part is cut in two after the verb, so that the
+// first thing is like any other.
+pub data Order { verb: Part, things: List<Part> }
 
-  Order { words: marks.words().map(word => copy word) }
+// Begins an order with the words of its first part.
+pub fn Order.new(words: [Text]) -> Order {
+  claim result.things is [thing] and result.verb.words + thing.words == words
+
+  end = min(words.size, 1)
+  Order { verb: Part { words: words[..end] }, things: [Part { words: words[end..] }] }
 }
 
-pub fn Order.text(self) -> Text { @words.join(" ") }
+pub fn Order.text(self) -> Text {
+  claim result == page_of(self)
 
-// What a reading tells the steward to do. "Mend the boat" and "mend my boats" are the same deed.
+  var text = @verb.words.join(" ")
+  for part in @things {
+    text.add(if part.follows_comma { ", " } else { " " })
+    text.add(part.words.join(" "))
+  }
+
+  text
+}
+
+pub spec fn page_of(order: Order) -> [u8] {
+  order.verb.words.join(" ").bytes
+    + order.things.flat_map(part => gap(part.follows_comma) + part.words.join(" "))
+}
+
+spec fn gap(follows_comma: Bool) -> [u8] {
+  if follows_comma { ", " } else { " " }
+}
+
+// What a reading tells the steward to do with one thing. "Mend the boat" and "mend my boats" are
+// the same deed.
 pub data Deed { verb: Verb, thing: Thing }
 
-pub data Reading { verb: Verb, determiner: Determiner?, noun: Noun }
+// A deed, with its thing named as he read it.
+pub data Task { verb: Verb, noun: Noun }
 
-pub fn Reading.deed(self) -> Deed {
+pub fn Task.deed(self) -> Deed {
   claim result.verb == @verb and result.thing == @noun.thing
 
   Deed { verb: @verb, thing: @noun.thing }
 }
 
-pub fn Reading.words(self) -> List<Text> {
-  determiner = @determiner else return [@verb.name, @noun.text]
-  [@verb.name, determiner.text, @noun.text]
+// How a reading names one thing.
+pub data Phrase { follows_comma: Bool, determiner: Determiner?, noun: Noun }
+
+pub data Reading { verb: Verb, phrases: List<Phrase> }
+
+pub fn Reading.tasks(self) -> List<Task> {
+  claim result.size == @phrases.size
+  claim every at, task in result { task.verb == @verb and task.noun == @phrases[at].noun }
+
+  @phrases.map(phrase => Task { verb: @verb, noun: phrase.noun })
 }
 
 pub fn Reading.text(self) -> Text {
   claim result == sentence_of(self)
 
-  @words().join(" ")
+  var text: Text = @verb.name
+  for phrase in @phrases {
+    text.add(if phrase.follows_comma { ", " } else { " " })
+    if phrase.determiner is some(determiner) { text.add("{determiner.text} ") }
+    text.add(phrase.noun.text)
+  }
+
+  text
 }
 
 pub spec fn sentence_of(reading: Reading) -> [u8] {
-  verb = reading.verb.name.bytes
-  determiner = reading.determiner else return verb + " " + reading.noun.text
-  verb + " " + determiner.text + " " + reading.noun.text
+  reading.verb.name.bytes
+    + reading.phrases.flat_map(phrase => gap(phrase.follows_comma) + wording_of(phrase))
+}
+
+spec fn wording_of(phrase: Phrase) -> [u8] {
+  determiner = phrase.determiner else return phrase.noun.text
+  determiner.text.bytes + " " + phrase.noun.text
 }
 
 // The noun is one that he knows, and any determiner agrees with it.
-pub spec fn is_grammatical(reading: Reading) -> Bool {
-  lexicon.nouns.has(reading.noun)
-    and if reading.determiner is some(determiner) {
-      determiner.agrees_with.has(reading.noun.number)
+pub spec fn is_grammatical(phrase: Phrase) -> Bool {
+  lexicon.nouns.has(phrase.noun)
+    and if phrase.determiner is some(determiner) { determiner.agrees_with.has(phrase.noun.number) }
+}
+
+// Word for word, the phrase has exactly the part's consonants, and all of its vowels.
+pub spec fn restores(phrase: Phrase, part: Part) -> Bool {
+  words = part.words
+  phrase.follows_comma == part.follows_comma
+    and words.size == (if phrase.determiner is none { 1 } else { 2 })
+    and script.is_faithful(words[words.size - 1], phrase.noun.text)
+    and if phrase.determiner is some(determiner) { script.is_faithful(words[0], determiner.text) }
+}
+
+// There's a phrase for each part, and no thing comes twice.
+pub spec fn could_list(parts: [Part], phrases: [Phrase]) -> Bool {
+  phrases.size == parts.size
+    and (every at, phrase in phrases { is_grammatical(phrase) and restores(phrase, parts[at]) })
+    and every at, phrase in phrases {
+      every earlier in 0..at { phrases[earlier].noun.thing != phrase.noun.thing }
     }
 }
 
-// Word for word, the reading has exactly the order's consonants, and all of its vowels.
-pub spec fn restores(reading: Reading, order: Order) -> Bool {
-  words = order.words
-  words.size == (if reading.determiner is none { 2 } else { 3 })
-    and script.is_faithful(words[0], reading.verb.name)
-    and script.is_faithful(words[words.size - 1], reading.noun.text)
-    and if reading.determiner is some(determiner) { script.is_faithful(words[1], determiner.text) }
-}
-
 pub spec fn could_mean(order: Order, reading: Reading) -> Bool {
-  is_grammatical(reading) and restores(reading, order)
+  order.verb.words is [marks]
+    and script.is_faithful(marks, reading.verb.name)
+    and could_list(order.things, reading.phrases)
 }
 
 pub spec fn is_readable(order: Order) -> Bool {
@@ -76,49 +130,66 @@ pub fn readings(order: Order) -> List<Reading> {
 
   claim result.is_empty() == not is_readable(order)
 
-  var found = List<Reading>()
-  if order.words.size is not 2 | 3 { return found }
+  lists = lists_for(order.things)
+  verbs_for(order.verb).flat_map(verb => lists.map(phrases => Reading { verb, phrases }))
+}
 
-  for verbs_done, verb in Verb.all {
-    invariant every reading: Reading {
-      if could_mean(order, reading) and Verb.all[..verbs_done].has(reading.verb) {
-        found.has(reading)
+pub fn verbs_for(part: Part) -> List<Verb> {
+  [marks] = part.words else return []
+  Verb.all.filter(verb => script.fits(marks, verb.name))
+}
+
+// Every way to read each part as a different thing.
+fn lists_for(parts: [Part]) -> List<List<Phrase>> {
+  var lists: List<List<Phrase>> = [[]]
+  for part in parts { lists = with_one_more(lists, phrases_for(part)) }
+  lists
+}
+
+// Each list, followed by each phrase whose thing it doesn't have yet.
+fn with_one_more(lists: [List<Phrase>], phrases: [Phrase]) -> List<List<Phrase>> {
+  var longer = List<List<Phrase>>()
+  for list in lists {
+    for phrase in phrases {
+      if not list.any(earlier => earlier.noun.thing == phrase.noun.thing) {
+        longer.push(list + [phrase])
       }
     }
+  }
 
-    if not script.fits(order.words[0], verb.name) { continue }
+  longer
+}
 
-    spec earlier = found
-    for nouns_done, noun in lexicon.nouns {
-      invariant every reading in earlier { found.has(reading) }
-      invariant every reading: Reading {
-        if could_mean(order, reading)
-            and reading.verb == verb
-            and lexicon.nouns[..nouns_done].has(reading.noun) {
-          found.has(reading)
-        }
-      }
+// Every way to read one part as a thing.
+pub fn phrases_for(part: Part) -> List<Phrase> {
+  claim every phrase: Phrase {
+    result.has(phrase) == (is_grammatical(phrase) and restores(phrase, part))
+  }
 
-      if not script.fits(order.words[order.words.size - 1], noun.text) { continue }
-      found.append(determiners_for(order, noun)
-        .map(determiner => Reading { verb, determiner, noun }))
-    }
+  var found = List<Phrase>()
+  words = part.words
+  if words.size is not 1 | 2 { return found }
+
+  for noun in lexicon.nouns {
+    if not script.fits(words[words.size - 1], noun.text) { continue }
+    found.append(determiners_for(words, noun)
+      .map(determiner => Phrase { follows_comma: part.follows_comma, determiner, noun }))
   }
 
   found
 }
 
-// What could stand between the verb and this noun.
-fn determiners_for(order: Order, noun: Noun) -> List<Determiner?> {
-  claim result.has(none) == (order.words.size != 3)
+// What could stand before this noun, which is the last of the words.
+fn determiners_for(words: [Text], noun: Noun) -> List<Determiner?> {
+  claim result.has(none) == (words.size != 2)
   claim every determiner: Determiner {
     result.has(determiner)
-      == (order.words.size == 3
-        and script.is_faithful(order.words[1], determiner.text)
+      == (words.size == 2
+        and script.is_faithful(words[0], determiner.text)
         and determiner.agrees_with.has(noun.number))
   }
 
-  [_, marks, _] = order.words else return [none]
+  [marks, _] = words else return [none]
   Determiner.all
     .filter(small => script.fits(marks, small.text) and small.agrees_with.has(noun.number))
     .map(small => some(small))

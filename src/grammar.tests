@@ -1,6 +1,7 @@
+import ./helpers { order_of }
 import ./model { ways_to_write }
 
-fn read_all(marks: Str) -> List<Text> { readings(Order(marks)).map(reading => reading.text()) }
+fn read_all(marks: Str) -> List<Text> { readings(order_of(marks)).map(reading => reading.text()) }
 
 test "every verb that fits goes with every noun that fits" {
   expect read_all("mnd th gt")
@@ -19,6 +20,22 @@ test "a determiner has to agree with its noun" {
   expect read_all("sll n ml") == ["sell one mole", "sell one mule"]
   expect read_all("fd ths hrs")
     == ["feed these hares", "feed this hearse", "feed these heirs", "feed this horse"]
+}
+
+test "a list has one verb, and a different thing in each part" {
+  expect read_all("mnd th gt, th gts") == [
+    "mend the gate, the goats",
+    "mend the goat, the gates",
+    "mind the gate, the goats",
+    "mind the goat, the gates",
+  ]
+
+  expect read_all(each("mlk got, gots", "mlk gt, gt, gt", "sll sheep, ths sheep")).is_empty()
+}
+
+test "each determiner in a list agrees with its own noun" {
+  expect read_all("sll sm mal, n mol") == ["sell some mail, one mole", "sell some meal, one mole"]
+  expect read_all("sw bts, sm bn").is_empty()
 }
 
 test "marks that aren't a verb and a noun have no reading" {

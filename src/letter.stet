@@ -8,7 +8,7 @@ pub const max_orders = 4
 
 pub type Letter { pub readonly orders: List<Order> = [] }
   claim @orders.size <= 4
-  claim @orders.sum(order => script.vowels_in(order.words.join(" "))) <= 3
+  claim @orders.sum(order => script.vowels_in(grammar.page_of(order))) <= 3
   claim every order in @orders { grammar.is_readable(order) }
 
 pub type Refusal = unreadable(Order) | too_many_orders | too_many_vowels(needed: Int, left: Int)
@@ -20,6 +20,8 @@ pub fn Letter.vowels_left(self) -> Int {
 
   script.vowel_allowance - vowels_spent_by(@orders)
 }
+
+pub fn Letter.things_named(self) -> Int { @orders.sum(order => order.things.size) }
 
 fn vowels_spent_by(orders: [Order]) -> Int {
   orders.sum(order => script.count_vowels(order.text()))
@@ -90,7 +92,7 @@ spec fn can_be_sent(orders: [Order]) -> Bool {
 }
 
 spec fn vowels_on(orders: [Order]) -> Int {
-  orders.sum(order => script.vowels_in(order.words.join(" ")))
+  orders.sum(order => script.vowels_in(grammar.page_of(order)))
 }
 
 spec fn capital_vowels_in(typed: [u8]) -> Int {
@@ -99,11 +101,16 @@ spec fn capital_vowels_in(typed: [u8]) -> Int {
 
 // The words that a typed line would leave in a letter, whether or not he could read them.
 pub fn words_on_the_page(typed: [u8]) -> List<Text> {
-  orders_in(script.ink(typed)).flat_map(order => order.words)
+  orders_in(script.ink(typed)).flat_map(order => words_of(order))
+}
+
+fn words_of(order: Order) -> List<Text> {
+  order.verb.words + order.things.flat_map(part => part.words)
 }
 
 fn orders_in(marks: [u8]) -> List<Order> {
-  claim result.map(order => order.words) == words_by_order(marks.split_where(mark => is_stop(mark)))
+  claim result.map(order => words_of(order))
+    == words_by_order(marks.split_where(mark => is_stop(mark)))
   claim letters_in(result) == letters(marks) by { splitting_keeps_letters(marks) }
 
   parts = marks.split_where(mark => mark is '.' | ',' | ';' | '!')
@@ -111,12 +118,12 @@ fn orders_in(marks: [u8]) -> List<Order> {
 
   var orders = List<Order>()
   for at, part in parts {
-    invariant orders.map(order => order.words) == words_by_order(parts[..at])
+    invariant orders.map(order => words_of(order)) == words_by_order(parts[..at])
     invariant letters_in(orders) == parts[..at].flat_map(done => letters(done))
 
     text = part.utf8_lossy()
     proof part_keeps_letters(part)
-    if not text.is_blank() { orders.push(Order(text)) }
+    if not text.is_blank() { orders.push(Order(text.words().map(word => copy word))) }
   }
 
   orders
@@ -136,7 +143,7 @@ spec fn is_blank(part: [u8]) -> Bool {
 spec fn letters(marks: [u8]) -> [u8] { marks.filter(mark => 'a' <= mark <= 'z') }
 
 spec fn letters_in(orders: [Order]) -> [u8] {
-  orders.flat_map(order => order.words.flat_map(word => letters(word)))
+  orders.flat_map(order => words_of(order).flat_map(word => letters(word)))
 }
 
 // Strikes out the last order, and returns it.

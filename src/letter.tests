@@ -1,4 +1,5 @@
 import random
+import ./helpers { order_of }
 import ./model
 
 fn written(typed: Str) -> Letter {
@@ -40,7 +41,7 @@ test "an order with no reading is refused" {
 
 test "striking an order out gives its vowels back" {
   var letter = written("mEnd the bOAt")
-  expect letter.strike() == Order("mend th boat")
+  expect letter.strike() == order_of("mend th boat")
   expect letter.vowels_left() == 3
   expect letter.strike() is none
 }

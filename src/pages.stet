@@ -5,9 +5,9 @@ import unicode/wrapping
 import ./farm
 import ./game { Ending, Game }
 import ./jobs
-import ./grammar { Order, sentence_of }
+import ./grammar { Order, page_of, sentence_of }
 import ./letter { Letter, Refusal }
-import ./lexicon { Season, Verb }
+import ./lexicon { Season }
 import ./reply { Reply }
 import ./script
 import ./steward { Choice, Interpretation }
@@ -125,19 +125,25 @@ pub fn refusal(reason: Refusal) -> Text {
   "Not written: {why}."
 }
 
+// Speaks of the first part that he can't read.
 fn why_unreadable(order: Order) -> Text {
-  if order.words.size is not 2 | 3 {
+  if order.things.any(part => part.words.size is not 1 | 2) {
     return "an order is a verb and a thing, as in \"mend the boat, sow beets\""
   }
 
-  verb = order.words[0]
-  noun = order.words[order.words.size - 1]
-  if not Verb.all.any(known => script.fits(verb, known.name)) {
-    "Hobb knows no verb like {quoted(verb)}. Type words for a list"
-  } else if not lexicon.nouns.any(known => script.fits(noun, known.text)) {
+  if grammar.verbs_for(order.verb).is_empty() {
+    return "Hobb knows no verb like {quoted(order.verb.words[0])}. Type words for a list"
+  }
+
+  part = order.things.first_where(part => grammar.phrases_for(part).is_empty())
+    else return "an order can't name the same thing twice"
+
+  words = part.words
+  noun = words[words.size - 1]
+  if not lexicon.nouns.any(known => script.fits(noun, known.text)) {
     "Hobb knows no thing like {quoted(noun)}. Type words for a list"
   } else {
-    "before {quoted(noun)}, Hobb can make nothing of {quoted(order.words[1])}"
+    "before {quoted(noun)}, Hobb can make nothing of {quoted(words[0])}"
   }
 }
 
@@ -148,7 +154,7 @@ pub fn readings(found: [Interpretation]) -> Text {
   claim found.is_empty() or any columns(cells) returned lined_up {
     result.ends_with(lined_up) and cells.size == found.size and every at, one in found {
       cells[at] is [marks, _, best]
-        and marks == one.order.words.join(" ")
+        and marks == page_of(one.order)
         and best == sentence_of(one.best.reading)
     }
   }
@@ -173,7 +179,7 @@ pub fn second_readings(found: [Interpretation]) -> Text {
 
 fn top_two_rows(one: Interpretation) -> List<List<Text>> {
   claim result is [[marks, "best:", best, _], _]
-    and marks == one.order.words.join(" ")
+    and marks == page_of(one.order)
     and best == sentence_of(one.best.reading)
   claim result is [_, [_, "second:", shown, ..]] and match one.second {
     some(second) => shown == sentence_of(second.reading)

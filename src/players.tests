@@ -1,7 +1,8 @@
 // Two players, to check that the game is fair and that the vowels matter. Both follow the same plan
 // for the farm.
 import ./game { Game }
-import ./grammar { Deed, Order }
+import ./grammar { Deed }
+import ./helpers { deeds_in, order_of }
 import ./letter { Letter }
 import ./lexicon { Thing }
 import ./script
@@ -48,8 +49,8 @@ fn careful_letter(state: Game) -> List<Text> {
   var draft = Letter(), lines = List<Text>()
   for deed in plan(state) {
     line = ways_to_type(sentence(deed)).first_where(way => {
-      found = state.steward.interpret(Order(script.ink(way).utf8_lossy()))
-      found?.best.reading.deed() == deed
+      found = state.steward.interpret(order_of(script.ink(way).utf8_lossy()))
+      found is some(read) and deeds_in(read.best.reading) == [deed]
     }) else panic("a sentence in full is read as it stands")
 
     draft.write(line) catch _ { continue }  // The letter is out of room or vowels.

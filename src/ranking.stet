@@ -12,7 +12,8 @@ pub spec fn has_best(found: Interpretation, reader: Circumstances) -> Bool {
     }
 }
 
-// The second-best is the best of the other deeds, and is missing only if there are none.
+// The second-best is the best of those with another verb or other things, and is missing only if
+// there are none.
 pub spec fn has_runner_up(found: Interpretation, reader: Circumstances) -> Bool {
   second = found.second else return every other: Reading { not is_rival(other, found) }
   is_rival(second.reading, found)
@@ -25,7 +26,12 @@ pub spec fn has_runner_up(found: Interpretation, reader: Circumstances) -> Bool 
 spec fn is_rival(reading: Reading, found: Interpretation) -> Bool {
   best = found.best.reading
   could_mean(found.order, reading)
-    and (reading.verb != best.verb or reading.noun.thing != best.noun.thing)
+    and (reading.verb != best.verb
+      or any thing: Thing { names(reading, thing) != names(best, thing) })
+}
+
+spec fn names(reading: Reading, thing: Thing) -> Bool {
+  any phrase in reading.phrases { phrase.noun.thing == thing }
 }
 
 // Words that are spelled out come first, then the score, and then the alphabet.
@@ -52,7 +58,14 @@ spec fn is_appeal_of(
 }
 
 spec fn words_in_full(order: Order, reading: Reading) -> Int {
-  Int(order.words.first() == reading.verb.name) + Int(order.words.last() == reading.noun.text)
+  Int(order.verb.words.last() == reading.verb.name)
+    + range_list(0, reading.phrases.size).count(at => is_in_full(order, reading, at))
+}
+
+spec fn is_in_full(order: Order, reading: Reading, at: Int) -> Bool {
+  order.things.get(at) is some(part)
+    and reading.phrases.get(at) is some(phrase)
+    and part.words.last() == phrase.noun.text
 }
 
 spec fn score(reader: Circumstances, reading: Reading) -> Int {
@@ -60,15 +73,15 @@ spec fn score(reader: Circumstances, reading: Reading) -> Int {
 }
 
 spec fn sense_points(reading: Reading) -> Int {
-  if reading.verb.suits.has(reading.noun.thing.kind) { 3 } else { 0 }
+  3 * reading.phrases.count(phrase => reading.verb.suits.has(phrase.noun.thing.kind))
 }
 
 spec fn season_points(reader: Circumstances, reading: Reading) -> Int {
   2 * Int(reading.verb.season == reader.season)
-    + 2 * Int(reading.noun.thing.season == reader.season)
+    + 2 * reading.phrases.count(phrase => phrase.noun.thing.season == reader.season)
 }
 
 spec fn mind_points(reader: Circumstances, reading: Reading) -> Int {
   (reader.thoughts.get(:verb(reading.verb)) else 0)
-    + (reader.thoughts.get(:thing(reading.noun.thing)) else 0)
+    + reading.phrases.sum(phrase => reader.thoughts.get(:thing(phrase.noun.thing)) else 0)
 }

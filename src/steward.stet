@@ -2,7 +2,7 @@
 // circumstances to go by.
 part ranking
 
-import ./grammar { Deed, Order, Reading, could_mean, sentence_of }
+import ./grammar { Order, Reading, could_mean, sentence_of }
 import ./lexicon { Season, Thing, Verb }
 
 const sense_weight = 3
@@ -49,27 +49,37 @@ fn Circumstances.weight_of(self, topic: Topic) -> Weight { @thoughts.get(topic) 
 
 // What speaks for a reading. Words that are spelled out in full outrank all the rest, or no vowel
 // could ever tell a bat from a boat.
-pub data Appeal { spelled_out: Size, sense: Weight, season: Size, mind: Size }
+pub data Appeal { spelled_out: Size, sense: Size, season: Size, mind: Size }
 
 pub fn Appeal.total(self) -> Int { @sense + @season + @mind }
 
 pub fn Circumstances.appeal(self, order: Order, reading: Reading) -> Appeal {
+  require reading.phrases.size == order.things.size
   claim is_appeal_of(result, self, order, reading)
 
+  // The verb counts once, and each thing adds its own.
   verb = reading.verb
-  thing = reading.noun.thing
-  ends = [order.words.first() == verb.name, order.words.last() == reading.noun.text]
-  Appeal {
-    spelled_out: ends.count(is_whole => is_whole),
-    sense: if verb.suits.has(thing.kind) { sense_weight } else { 0 },
-    season: season_weight * [verb.season, thing.season].count(season => season == @season),
-    mind: @weight_of(:verb(verb)) + @weight_of(:thing(thing)),
+  var appeal = Appeal {
+    spelled_out: Int(order.verb.words.last() == verb.name),
+    sense: 0,
+    season: season_weight * Int(verb.season == @season),
+    mind: @weight_of(:verb(verb)),
   }
+
+  for at, phrase in reading.phrases {
+    thing = phrase.noun.thing
+    if order.things[at].words.last() == phrase.noun.text { appeal.spelled_out += 1 }
+    if verb.suits.has(thing.kind) { appeal.sense += sense_weight }
+    if thing.season == @season { appeal.season += season_weight }
+    appeal.mind += @weight_of(:thing(thing))
+  }
+
+  appeal
 }
 
 pub data Choice { reading: Reading, appeal: Appeal }
 
-// `second` is none if the marks leave room for only one deed.
+// `second` is none if the marks leave room for only one verb and one set of things.
 pub data Interpretation { order: Order, best: Choice, second: Choice? }
 
 // A tie goes to the reading that comes first in the alphabet.
@@ -79,9 +89,9 @@ fn favorite(choices: [Choice]) -> Choice? {
     choices.has(chosen) and every other in choices { is_as_good(chosen, other) }
   }
 
-  choices
-    .sorted_by(choice => choice.reading.text())
-    .min_by(choice => (-choice.appeal.spelled_out, -choice.appeal.total()))
+  choices.min_by(
+    choice => (-choice.appeal.spelled_out, -choice.appeal.total(), choice.reading.text())
+  )
 }
 
 spec fn is_as_good(a: Choice, b: Choice) -> Bool {
@@ -103,18 +113,29 @@ pub fn Circumstances.interpret(self, order: Order) -> Interpretation? {
   claim if result is some(found) { has_best(found, self) }
   claim if result is some(found) { has_runner_up(found, self) }
 
-  // Nothing on his mind can make him misread a sentence whose verb and noun are spelled out.
+  // Nothing on his mind can make him misread a sentence whose verb and nouns are spelled out.
   claim every meant: Reading {
-    if could_mean(order, meant) and words_in_full(order, meant) == 2 {
+    if could_mean(order, meant) and words_in_full(order, meant) == 1 + order.things.size {
       result is some(found)
         and found.best.reading.verb == meant.verb
-        and found.best.reading.noun.text == meant.noun.text
+        and every at, phrase in found.best.reading.phrases {
+          phrase.noun.text == meant.phrases[at].noun.text
+        }
     }
   }
 
   choices =
     grammar.readings(order).map(reading => Choice { reading, appeal: @appeal(order, reading) })
   best = try favorite(choices)
-  second = favorite(choices.filter(choice => choice.reading.deed() != best.reading.deed()))
+  second = favorite(choices.filter(choice => not has_same_deeds(choice.reading, best.reading)))
   Interpretation { order, best, second }
+}
+
+// The same things in other places are the same deeds.
+fn has_same_deeds(a: Reading, b: Reading) -> Bool {
+  a.verb == b.verb and has_things_of(a, b) and has_things_of(b, a)
+}
+
+fn has_things_of(reading: Reading, other: Reading) -> Bool {
+  other.phrases.all(named => reading.phrases.any(phrase => phrase.noun.thing == named.noun.thing))
 }

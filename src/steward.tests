@@ -1,9 +1,11 @@
 import random
+import ./grammar { Deed }
+import ./helpers { order_of }
 import ./model { Scored }
 import ./script
 
 fn Circumstances.top_two(self, marks: Str) -> (Text, Text?) {
-  found = @interpret(Order(marks)) else panic("no reading")
+  found = @interpret(order_of(marks)) else panic("no reading")
   (found.best.reading.text(), found.second.map(second => second.reading.text()))
 }
 
@@ -91,6 +93,30 @@ test "agreement comes before a word that's spelled out" {
   expect in_season(:summer).top_two("sll sm bat") == ("sell some bait", none)
 }
 
+test "in a list the verb counts once, and each thing adds its own" {
+  var steward = in_season(:spring)
+  steward.think_of(:verb(:mind), 4)
+  steward.think_of(:thing(:goat), 2)
+  steward.think_of(:thing(:aunt), 6)
+  found = steward.interpret(order_of("mind th gt, nts, duck")) else panic("no reading")
+  expect found.best.reading.text() == "mind the goat, aunts, duck"
+  expect found.best.appeal == Appeal { spelled_out: 2, sense: 9, season: 6, mind: 12 }
+}
+
+test "one thing in a list can steer the verb, and so the others" {
+  expect in_season(:winter).reads("mnd th gt") == "mend the gate"
+  expect in_season(:winter).reads("mnd th gt, th pug") == "mind the goat, the pug"
+}
+
+test "the same things in other places aren't a second reading" {
+  expect in_season(:spring).top_two("mend gt, gt") == ("mend gate, goat", none)
+  expect in_season(:spring).top_two("mnd gt, gt") == ("mind gate, goat", "mend gate, goat")
+}
+
+test "naming different things comes before a word that's spelled out" {
+  expect in_season(:spring).top_two("sll cat, cat") == ("sell cat, coat", none)
+}
+
 fn expect_same(choice: Choice, modeled: Scored) {
   Appeal { spelled_out, sense, season, mind } = choice.appeal
   expect choice.reading.text() == modeled.sentence.text
@@ -99,7 +125,7 @@ fn expect_same(choice: Choice, modeled: Scored) {
 }
 
 fn Circumstances.expect_as_modeled(self, marks: Str) {
-  found = @interpret(Order(marks)) else panic("no reading")
+  found = @interpret(order_of(marks)) else panic("no reading")
   (best, second) = model.top_two(self, marks)
   expect_same(found.best, best)
   expect (found.second is none) == (second is none)

@@ -65,7 +65,7 @@ proof fn vowels_are_among_letters(orders: [Order]) {
   claim vowels_on(orders) == script.vowels_in(letters_in(orders))
 
   if orders.size > 0 {
-    joining_keeps_vowels(orders[0].words)
+    joining_keeps_vowels(words_of(orders[0]))
     vowels_are_among_letters(orders[1..])
   }
 }
