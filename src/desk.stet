@@ -2,6 +2,7 @@
 import ./game { Game }
 import ./letter { Letter }
 import ./pages
+import ./punctuation
 import ./reference
 import ./reply { Reply }
 import ./script
@@ -104,7 +105,7 @@ pub fn meaning_leaves_no_trace(start: Desk, one: [u8], other: [u8]) -> ProofOnly
 
 // Looks up each word after the command, as it would reach the page, or else lists them all.
 fn look_up_each(typed: [u8]) -> Text {
-  asked = letter.words_on_the_page(typed)[1..]
+  asked = punctuation.words_on(script.ink(typed))[1..]
   if asked.is_empty() { return reference.dictionary() }
   asked.map(marks => reference.look_up(marks)).join("\n")
 }

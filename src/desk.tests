@@ -114,6 +114,8 @@ test "any refusal is for the model's reason, has true numbers and costs nothing"
     expect session == before
     match fault {
       :no_room => expect answer == "Not written: a letter holds only 4 orders."
+      :no_things => expect answer == "Not written: a letter names only 6 things."
+      :repeated => expect answer == "Not written: an order can't name the same thing twice."
       :no_vowels => {
         needed = line.bytes.count(key => "AEIOU".has(key))
         vowels = if needed == 1 { "1 capital vowel" } else { "{needed} capital vowels" }
@@ -349,7 +351,7 @@ test "asking about nothing that reaches the page lists all his words" {
 test "any line's words are looked up just as they would stand in a letter" (seed: Int) {
   var rng = random.new(seed)
   line = model.draw_line(edit rng)
-  on_the_page = model.orders_on(line).join(" ")
+  on_the_page = model.orders_on(line).join(" ").replace(",", "")
   expect after(["words {line}"])
     == on_the_page.words().map(marks => reference.look_up(marks)).join("\n")
 }
@@ -439,7 +441,7 @@ fn with_reasons(one: Scored) -> Text {
     sign = "+"
   }
 
-  if one.in_full == 0 { text } else { "{text}, {one.in_full} spelled out" }
+  if one.sentence.in_full == 0 { text } else { "{text}, {one.sentence.in_full} spelled out" }
 }
 
 // Types at least one good order among other lines, and returns the orders that the model accepts.
@@ -476,7 +478,7 @@ test "all year, the printed readings and scores are the model's" (seed: Int) {
       first_page.push("{marks} -> {best.sentence.text}")
       second_page.push("{marks} best: {with_reasons(best)}")
       second_page.push("second: {second.map(one => with_reasons(one)) else "(none)"}")
-      handled.push(:thing(best.sentence.thing))
+      for thing in best.sentence.things { handled.push(:thing(thing)) }
     }
 
     expect unpadded(session.answer("send").cut_text("\n\n").0) == first_page

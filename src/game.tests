@@ -61,6 +61,21 @@ test "what he did colors the next letter, but not the rest of this one" {
   expect game.post("paint the boat").readings[0].best.reading.text() == "paint the boot"
 }
 
+test "a list comes to just what its things would as orders of their own" {
+  (list, orders) = each(
+    ("mEnd the gate, the nEts", "mEnd the gate, mEnd the nEts"),
+    ("buy pUg, shIp, hEarse", "buy pUg, buy shIp, buy hEarse"),
+    ("buy shIp, hEarse, pUg", "buy shIp, buy hEarse, buy pUg"),
+    ("sell the gOat, nEts, cart", "sell the gOat, sell nEts, sell cart"),
+    ("sow beets, beans, corn, leeks", "sow beets, sow beans, sow corn, sow leeks"),
+  )
+
+  var listed = Game(7), apart = Game(7)
+  expect listed.post(list).readings.size == 1
+  listed.report.readings = apart.post(orders).readings
+  expect listed == apart
+}
+
 test "he reports the frost" {
   var game = quiet(:march)
   _ = game.post("sOw lEEks")

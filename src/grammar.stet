@@ -10,12 +10,12 @@ pub data Part { words: List<Text>, follows_comma: Bool = false }
 // first thing is like any other.
 pub data Order { verb: Part, things: List<Part> }
 
-// Begins an order with the words of its first part.
-pub fn Order.new(words: [Text]) -> Order {
-  claim result.things is [thing] and result.verb.words + thing.words == words
+pub fn Order.new(parts: [Part]) -> Order {
+  require not parts.is_empty()
 
+  words = parts[0].words
   end = min(words.size, 1)
-  Order { verb: Part { words: words[..end] }, things: [Part { words: words[end..] }] }
+  Order { verb: Part { words: words[..end] }, things: [Part { words: words[end..] }] + parts[1..] }
 }
 
 pub fn Order.text(self) -> Text {

@@ -39,7 +39,8 @@ test "each determiner in a list agrees with its own noun" {
 }
 
 test "marks that aren't a verb and a noun have no reading" {
-  expect read_all(each("", "mnd", "mnd th", "bt mnd", "mnd th ld bt", "mnd gt bt")).is_empty()
+  expect read_all(each("mnd", "mnd th", "bt mnd", "mnd th ld bt", "mnd gt bt")).is_empty()
+  expect readings(Order([Part { words: [] }])).is_empty()
 }
 
 test "any verb and noun can be read back from their consonants" {

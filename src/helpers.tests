@@ -1,11 +1,10 @@
 // What several modules' tests share.
-import ./grammar { Deed, Order, Part, Reading }
+import ./grammar { Deed, Order, Reading }
+import ./punctuation
 
 // The order that stands on the page as these marks.
 pub fn order_of(marks: Str) -> Order {
-  parts = marks.split(',').map(part => part.words().map(word => copy word))
-  var order = Order(parts[0])
-  for words in parts[1..] { order.things.push(Part { words, follows_comma: true }) }
+  [order] = punctuation.orders_in(marks) else panic("that isn't one order")
   order
 }
 

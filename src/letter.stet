@@ -2,16 +2,23 @@
 part proofs/letter
 
 import ./grammar { Order }
+import ./punctuation { letters, letters_in, orders_in }
 import ./script
 
 pub const max_orders = 4
+pub const max_things = 6
 
 pub type Letter { pub readonly orders: List<Order> = [] }
   claim @orders.size <= 4
+  claim things_on(@orders) <= 6
   claim @orders.sum(order => script.vowels_in(grammar.page_of(order))) <= 3
   claim every order in @orders { grammar.is_readable(order) }
 
-pub type Refusal = unreadable(Order) | too_many_orders | too_many_vowels(needed: Int, left: Int)
+pub type Refusal =
+  | unreadable(Order)
+  | too_many_orders
+  | too_many_things
+  | too_many_vowels(needed: Int, left: Int)
 
 pub fn Letter.new() -> Letter { Letter {} }
 
@@ -21,7 +28,18 @@ pub fn Letter.vowels_left(self) -> Int {
   script.vowel_allowance - vowels_spent_by(@orders)
 }
 
-pub fn Letter.things_named(self) -> Int { @orders.sum(order => order.things.size) }
+pub fn Letter.things_named(self) -> Int {
+  claim result == things_on(@orders)
+
+  @orders.sum(order => order.things.size)
+}
+
+// How many more orders of one thing would fit.
+pub fn Letter.orders_left(self) -> Int {
+  claim result == min(4 - @orders.size, 6 - things_on(@orders))
+
+  min(max_orders - @orders.size, max_things - @things_named())
+}
 
 fn vowels_spent_by(orders: [Order]) -> Int {
   orders.sum(order => script.count_vowels(order.text()))
@@ -66,6 +84,7 @@ fn Letter.followed_by(self, orders: [Order]) -> Letter {
 
     // The first order that can't be added gives the reason, but the numbers are the whole line's.
     if longer.orders.size == max_orders { fail Refusal.too_many_orders }
+    if order.things.size > max_things - longer.things_named() { fail Refusal.too_many_things }
     if script.count_vowels(order.text()) > longer.vowels_left() {
       fail Refusal.too_many_vowels(vowels_spent_by(orders), @vowels_left())
     }
@@ -87,9 +106,12 @@ pub spec fn is_written(now: Letter, earlier: Letter, typed: [u8]) -> Bool {
 
 spec fn can_be_sent(orders: [Order]) -> Bool {
   orders.size <= 4
+    and things_on(orders) <= 6
     and vowels_on(orders) <= 3
     and every order in orders { grammar.is_readable(order) }
 }
+
+spec fn things_on(orders: [Order]) -> Int { orders.sum(order => order.things.size) }
 
 spec fn vowels_on(orders: [Order]) -> Int {
   orders.sum(order => script.vowels_in(grammar.page_of(order)))
@@ -99,54 +121,7 @@ spec fn capital_vowels_in(typed: [u8]) -> Int {
   typed.count(key => key is 'A' | 'E' | 'I' | 'O' | 'U')
 }
 
-// The words that a typed line would leave in a letter, whether or not he could read them.
-pub fn words_on_the_page(typed: [u8]) -> List<Text> {
-  orders_in(script.ink(typed)).flat_map(order => words_of(order))
-}
-
-fn words_of(order: Order) -> List<Text> {
-  order.verb.words + order.things.flat_map(part => part.words)
-}
-
-fn orders_in(marks: [u8]) -> List<Order> {
-  claim result.map(order => words_of(order))
-    == words_by_order(marks.split_where(mark => is_stop(mark)))
-  claim letters_in(result) == letters(marks) by { splitting_keeps_letters(marks) }
-
-  parts = marks.split_where(mark => mark is '.' | ',' | ';' | '!')
-  prove parts == marks.split_where(mark => is_stop(mark))
-
-  var orders = List<Order>()
-  for at, part in parts {
-    invariant orders.map(order => words_of(order)) == words_by_order(parts[..at])
-    invariant letters_in(orders) == parts[..at].flat_map(done => letters(done))
-
-    text = part.utf8_lossy()
-    proof part_keeps_letters(part)
-    if not text.is_blank() { orders.push(Order(text.words().map(word => copy word))) }
-  }
-
-  orders
-}
-
-// The words of each part of a line that isn't blank.
-spec fn words_by_order(parts: [[u8]]) -> [[[u8]]] {
-  parts.filter(part => not is_blank(part.utf8_lossy())).map(part => part.utf8_lossy().word_list())
-}
-
-spec fn is_stop(mark: u8) -> Bool { mark == '.' or mark == ',' or mark == ';' or mark == '!' }
-
-spec fn is_blank(part: [u8]) -> Bool {
-  every char in utf8_chars(part) { is_blank_char(char) }
-}
-
-spec fn letters(marks: [u8]) -> [u8] { marks.filter(mark => 'a' <= mark <= 'z') }
-
-spec fn letters_in(orders: [Order]) -> [u8] {
-  orders.flat_map(order => words_of(order).flat_map(word => letters(word)))
-}
-
-// Strikes out the last order, and returns it.
+// Strikes out the last order, with its whole list, and returns it.
 pub fn Letter.strike(edit self) -> Order? {
   claim result == (old @orders).last()
   claim @orders == (old @orders)[..max(old @orders.size - 1, 0)]

@@ -48,7 +48,12 @@ test "striking an order out gives its vowels back" {
 
 test "an unreadable order takes its whole line with it, wherever it stands" {
   var letter = written("sOw beets")
-  line = each("sell some mUle, milk goat", "milk gOat, sell some mUle", "milk goat, gt, sow corn")
+  line = each(
+    "sell some mUle, milk goat",
+    "milk gOat, sell some mUle",
+    "milk goat; gt, sow corn",
+    "milk goat, zbr, sow corn",
+  )
   expect letter.write(line) fails :unreadable(_)
   expect letter == written("sOw beets")
 }
@@ -68,6 +73,29 @@ test "bytes that aren't text are refused, even where a stop cuts a character in 
   expect letter.write(concat(["milk goat,", [0xc2], ",", [0xa0]])) fails :unreadable(_)
 }
 
+test "a part of one word, or a small word and another, joins the order before it" {
+  expect written("sow beets,beans ,, the corn, read mail, sOme bills").page()
+    == ["sw bts, bns, th crn", "rd ml, som blls"]
+  expect written("milk goat, gt, sow corn").page() == ["mlk gt, gt", "sw crn"]
+}
+
+test "a list doesn't run past a full stop, or on to the next line" {
+  expect written("sow beets{each(".", ";", "!", ",.", ".,")} beans") fails :unreadable(_)
+  var letter = written("sow beets,")
+  expect letter.write(", beans") fails :unreadable(_)
+}
+
+test "a letter names six things, and a list is struck out whole" {
+  var letter = written("sow beets, beans, corn, leeks, onions")
+  expect letter.orders_left() == 1
+  expect letter.write("mend the gate, the nets") fails :too_many_things
+  letter.write("mend the gate")
+  expect letter.orders_left() == 0
+  _ = letter.strike()
+  _ = letter.strike()
+  expect letter == Letter()
+}
+
 test "a letter takes and refuses the same lines as the model" (seed: Int) {
   var letter = Letter(), page = List<Text>(), rng = random.new(seed)
   for _ in 0..12 {
@@ -84,5 +112,6 @@ test "a letter takes and refuses the same lines as the model" (seed: Int) {
 
     expect letter.page() == page
     expect letter.vowels_left() == 3 - model.count_vowels(page.join(" "))
+    expect letter.orders_left() == min(4 - page.size, 6 - model.count_things(page))
   }
 }

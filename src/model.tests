@@ -31,12 +31,27 @@ fn names_of(thing: Thing) -> List<Name> {
   ]
 }
 
-// Any sentence that he knows, in plain English.
+const small_words: List<Text> = Set.of(names.flat_map(name => name.small_words)).keys()
+
+fn draw_phrase(edit rng: random.Rng, among: [Name]) -> Text {
+  name = among[rng.below(among.size)]
+  small = name.small_words.get(rng.below(8)) else return name.noun
+  "{small} {name.noun}"
+}
+
+// Any sentence of one thing that he knows, in plain English.
 pub fn draw_sentence(edit rng: random.Rng) -> Text {
-  verb = Verb.all[rng.below(Verb.all.size)]
-  name = names[rng.below(names.size)]
-  small = name.small_words.get(rng.below(8)) else return "{verb.name} {name.noun}"
-  "{verb.name} {small} {name.noun}"
+  "{Verb.all[rng.below(Verb.all.size)].name} {draw_phrase(edit rng, names)}"
+}
+
+// A verb and its list. The nouns are often neighbors in the table, where look-alikes stand
+// together, so they compete for things, and may name one twice.
+pub fn draw_list(edit rng: random.Rng, things: Int) -> Text {
+  first = rng.below(names.size - 12)
+  among = if rng.below(2) == 0 { names[first..first + 12] } else { names[..] }
+  var text = "{Verb.all[rng.below(Verb.all.size)].name} {draw_phrase(edit rng, among)}"
+  for _ in 1..things { text.add(", {draw_phrase(edit rng, among)}") }
+  text
 }
 
 // The ways to write each word that he knows.
@@ -45,45 +60,62 @@ const spellings: Map<Text, List<Text>> = Map.of(
   word => (copy word, ways_to_write(word)),
 )
 
-pub data Sentence { verb: Verb, thing: Thing, noun: Text, text: Text }
+// `in_full` counts the verb and the nouns that the marks spell out.
+pub data Sentence { verb: Verb, things: List<Thing>, in_full: Int, text: Text }
 
-// Every sentence that the marks are a way to write.
-pub fn sentences(marks: Str) -> List<Sentence> {
-  words = marks.words().map(word => copy word)
-  var found = List<Sentence>()
-  if words.size < 2 or words.size > 3 { return found }
+// Every sentence that the marks are a way to write, whether or not it names a thing twice.
+fn loose_sentences(marks: Str) -> List<Sentence> {
+  (first, some(rest)) = marks.cut(' ') else return []
+  var found = Verb.all
+    .filter(verb => spellings[verb.name].has(copy first))
+    .map(verb => Sentence { verb, things: [], in_full: Int(first == verb.name), text: verb.name })
 
-  for verb in Verb.all.filter(verb => spellings[verb.name].has(words[0])) {
+  for at, part in rest.split_text(", ") {
+    words = part.words().map(word => copy word)
+    gap = if at == 0 { " " } else { ", " }
+    var longer = List<Sentence>()
     for name in names.filter(name => spellings[name.noun].has(words[words.size - 1])) {
-      gaps: List<Text> = if words.size == 2 {
-        [" "]
-      } else {
-        name.small_words.filter(small => spellings[small].has(words[1])).map(small => " {small} ")
+      phrases: List<Text> = match words.size {
+        1 => [name.noun]
+        2 => name.small_words
+          .filter(small => spellings[small].has(words[0]))
+          .map(small => "{small} {name.noun}")
+        else => []
       }
 
-      for gap in gaps {
-        text = "{verb.name}{gap}{name.noun}"
-        found.push(Sentence { verb, thing: name.thing, noun: name.noun, text })
+      for phrase in phrases {
+        longer.append(found.map(start => Sentence {
+          verb: start.verb,
+          things: start.things + [name.thing],
+          in_full: start.in_full + Int(words.last() == name.noun),
+          text: "{start.text}{gap}{phrase}",
+        }))
       }
     }
+
+    found = longer
   }
 
   found
 }
 
-pub data Scored { sentence: Sentence, in_full: Int, sense: Int, season: Int, mind: Int }
+// Every sentence that the marks are a way to write.
+pub fn sentences(marks: Str) -> List<Sentence> {
+  loose_sentences(marks).filter(sentence => Set.of(sentence.things).size == sentence.things.size)
+}
+
+pub data Scored { sentence: Sentence, sense: Int, season: Int, mind: Int }
 
 pub fn Scored.total(self) -> Int { @sense + @season + @mind }
 
-fn scored(reader: Circumstances, marks: Str, sentence: Sentence) -> Scored {
-  var found = Scored { sentence, in_full: 0, sense: 0, season: 0, mind: 0 }
-  if marks.starts_with("{sentence.verb.name} ") { found.in_full += 1 }
-  if marks.ends_with(" {sentence.noun}") { found.in_full += 1 }
-  if sentence.verb.suits.has(sentence.thing.kind) { found.sense = 3 }
+fn scored(reader: Circumstances, sentence: Sentence) -> Scored {
+  var found = Scored { sentence, sense: 0, season: 0, mind: 0 }
   if sentence.verb.season == reader.season { found.season += 2 }
-  if sentence.thing.season == reader.season { found.season += 2 }
-  for topic, weight in reader.thoughts {
-    if topic == :verb(sentence.verb) or topic == :thing(sentence.thing) { found.mind += weight }
+  found.mind += reader.thoughts.get(:verb(sentence.verb)) else 0
+  for thing in sentence.things {
+    if sentence.verb.suits.has(thing.kind) { found.sense += 3 }
+    if thing.season == reader.season { found.season += 2 }
+    found.mind += reader.thoughts.get(:thing(thing)) else 0
   }
 
   found
@@ -92,53 +124,79 @@ fn scored(reader: Circumstances, marks: Str, sentence: Sentence) -> Scored {
 // His best reading, and the best that would have him do something else.
 pub fn top_two(reader: Circumstances, marks: Str) -> (Scored, Scored?) {
   ranked = sentences(marks)
-    .map(sentence => scored(reader, marks, sentence))
-    .sorted_by(one => (-one.in_full, -one.total(), one.sentence.text[..]))
+    .map(sentence => scored(reader, sentence))
+    .sorted_by(one => (-one.sentence.in_full, -one.total(), one.sentence.text[..]))
 
   best = ranked[0].sentence
   (
     ranked[0],
-    ranked.first_where(one => one.sentence.verb != best.verb or one.sentence.thing != best.thing),
+    ranked.first_where(
+      one => one.sentence.verb != best.verb or Set.of(one.sentence.things) != Set.of(best.things)
+    ),
   )
+}
+
+fn is_list_item(part: Str) -> Bool {
+  words = part.words().map(word => copy word)
+  words.size == 1 or (words.size == 2 and small_words.any(small => spellings[small].has(words[0])))
 }
 
 // The orders on a typed line, as they reach the page. The only white space it knows is ASCII.
 pub fn orders_on(line: Str) -> List<Text> {
-  var orders = List<Text>(), order = ""
+  var orders = List<Text>(), part = "", can_join = false
   for char in "{line}.".chars {
     match char {
       'a' | 'e' | 'i' | 'o' | 'u' => {}
-      ' ' | '\t' => if order != "" and not order.ends_with(" ") { order.add(" ") }
-      '.' | ',' | ';' | '!' => if order != "" { orders.push(replace(edit order, "").trim_end()) }
-      else => order.push_char(char.lower_ascii())
+      ' ' | '\t' => if part != "" and not part.ends_with(" ") { part.add(" ") }
+      '.' | ',' | ';' | '!' => {
+        if part != "" {
+          marks: Text = replace(edit part, "").trim_end()
+          if can_join and is_list_item(marks) {
+            orders[orders.size - 1].add(", {marks}")
+          } else {
+            orders.push(marks)
+          }
+
+          can_join = true
+        }
+
+        if char != ',' { can_join = false }
+      }
+      else => part.push_char(char.lower_ascii())
     }
   }
 
   orders
 }
 
+pub fn count_things(orders: [Text]) -> Int { orders.sum(order => 1 + order.count(", ")) }
+
 pub fn count_vowels(text: Str) -> Int { text.bytes.count(letter => "aeiouAEIOU".has(letter)) }
 
 pub fn is_good_letter(orders: [Text]) -> Bool {
   orders.size <= 4
+    and count_things(orders) <= 6
     and count_vowels(orders.join(" ")) <= 3
     and orders.all(order => not sentences(order).is_empty())
 }
 
-pub type Fault = no_room | no_vowels | no_reading
+pub type Fault = no_room | no_things | no_vowels | no_reading | repeated
 
 // What's wrong with the first order that the letter can't take.
 pub fn first_fault(orders: [Text]) -> Fault? {
   for at, order in orders {
     if at >= 4 { return :no_room }
+    if count_things(orders[..at + 1]) > 6 { return :no_things }
     if count_vowels(orders[..at + 1].join(" ")) > 3 { return :no_vowels }
-    if sentences(order).is_empty() { return :no_reading }
+    if loose_sentences(order).is_empty() { return :no_reading }
+    if sentences(order).is_empty() { return :repeated }
   }
 
   none
 }
 
-// A line of a few orders, untidily typed, with some capitals and now and then a stray mark.
+// A line of a few orders, some with lists, untidily typed, with some capitals and now and then a
+// stray mark.
 pub fn draw_line(edit rng: random.Rng) -> Text {
   gaps = [" ", " ", "  ", "\t", " a "]
   stops = [", ", ".", " ; ", "!", ",, e."]
@@ -146,7 +204,8 @@ pub fn draw_line(edit rng: random.Rng) -> Text {
   var line = ""
   for at in 0..1 + rng.below(3) {
     if at > 0 { line.add(stops[rng.below(stops.size)]) }
-    for letter in draw_sentence(edit rng).bytes {
+    things = if rng.below(3) == 0 { 2 + rng.below(3) } else { 1 }
+    for letter in draw_list(edit rng, things).bytes {
       match rng.below(100) {
         _ if letter == ' ' => line.add(gaps[rng.below(gaps.size)])
         0 => line.add(strays[rng.below(strays.size)])

@@ -108,7 +108,7 @@ pub fn draft(unsent: Letter) -> Text {
   var page = ""
   for at, order in unsent.orders { page.add("  {at + 1}. {order.text()}\n") }
 
-  orders = (letter.max_orders - unsent.orders.size).with_noun("order", "orders")
+  orders = unsent.orders_left().with_noun("order", "orders")
   vowels = unsent.vowels_left().with_noun("vowel", "vowels")
   "{page}{orders} and {vowels} left. Type send to post the letter."
 }
@@ -116,6 +116,7 @@ pub fn draft(unsent: Letter) -> Text {
 pub fn refusal(reason: Refusal) -> Text {
   why = match reason {
     :too_many_orders => "a letter holds only {letter.max_orders} orders"
+    :too_many_things => "a letter names only {letter.max_things} things"
     :too_many_vowels(needed, left) => {
       "that takes {needed.with_noun("capital vowel", "capital vowels")}, and you have {left} left"
     }

@@ -121,7 +121,7 @@ fn expect_same(choice: Choice, modeled: Scored) {
   Appeal { spelled_out, sense, season, mind } = choice.appeal
   expect choice.reading.text() == modeled.sentence.text
   expect [Int(spelled_out), sense, season, mind]
-    == [modeled.in_full, modeled.sense, modeled.season, modeled.mind]
+    == [modeled.sentence.in_full, modeled.sense, modeled.season, modeled.mind]
 }
 
 fn Circumstances.expect_as_modeled(self, marks: Str) {
@@ -146,5 +146,26 @@ test "with a crowded mind and any vowels, he ranks as the model does" (season: S
   for thing in Thing.all { steward.thoughts[:thing(thing)] = rng.below(7) }
   for marks in model.ways_to_write(model.draw_sentence(edit rng)) {
     steward.expect_as_modeled(marks)
+  }
+}
+
+test "he ranks a list as the model does, with any vowels and any mind" (season: Season, seed: Int) {
+  var steward = in_season(season), rng = random.new(seed)
+
+  // Few different weights make for ties.
+  weights = 1 + rng.below(7)
+  for verb in Verb.all { steward.thoughts[:verb(verb)] = rng.below(weights) }
+  for thing in Thing.all { steward.thoughts[:thing(thing)] = rng.below(weights) }
+  for things in 2..=6 {
+    var marks = ""
+    for letter in model.draw_list(edit rng, things).bytes {
+      if not script.is_vowel(letter) or rng.below(4) == 0 { marks.push_char(Char(letter)) }
+    }
+
+    if model.sentences(marks).is_empty() {
+      expect steward.interpret(order_of(marks)) is none
+    } else {
+      steward.expect_as_modeled(marks)
+    }
   }
 }
