@@ -344,6 +344,11 @@ test "a stop or an \"a\" doesn't keep a word from being looked up" {
   expect after([each("words goat, beet", "words a goat; a beet.")]) == after(["words goat beet"])
 }
 
+test "an and is looked up like any other word" {
+  expect after(["words goat and beet"])
+    == ["gt", "nd", "bt"].map(marks => reference.look_up(marks)).join("\n")
+}
+
 test "asking about nothing that reaches the page lists all his words" {
   expect after([each("words", "words a", "words ,", "WORDS . a!")]) == reference.dictionary()
 }

@@ -3,8 +3,18 @@
 import ./lexicon { Determiner, Noun, Thing, Verb }
 import ./script
 
-// Some words of an order, as they stand on the page.
+pub fn is_and(marks: Str) -> Bool {
+  claim result == script.is_faithful(marks, "and")
+
+  marks == "nd" or marks == "and"
+}
+
+// Some words of an order, as they stand on the page. The first may be an "and".
 pub data Part { words: List<Text>, follows_comma: Bool = false }
+
+pub fn Part.has_and(self) -> Bool { @words.first() is some(word) and is_and(word) }
+
+pub fn Part.without_and(self) -> [Text] { @words[Int(@has_and())..] }
 
 // One order as it stands on the page. Its first part is cut in two after the verb, so that the
 // first thing is like any other.
@@ -14,7 +24,7 @@ pub fn Order.new(parts: [Part]) -> Order {
   require not parts.is_empty()
 
   words = parts[0].words
-  end = min(words.size, 1)
+  end = min(words.size, Int(parts[0].has_and()) + 1)
   Order { verb: Part { words: words[..end] }, things: [Part { words: words[end..] }] + parts[1..] }
 }
 
@@ -53,9 +63,9 @@ pub fn Task.deed(self) -> Deed {
 }
 
 // How a reading names one thing.
-pub data Phrase { follows_comma: Bool, determiner: Determiner?, noun: Noun }
+pub data Phrase { follows_comma: Bool, has_and: Bool, determiner: Determiner?, noun: Noun }
 
-pub data Reading { verb: Verb, phrases: List<Phrase> }
+pub data Reading { has_and: Bool, verb: Verb, phrases: List<Phrase> }
 
 pub fn Reading.tasks(self) -> List<Task> {
   claim result.size == @phrases.size
@@ -67,9 +77,10 @@ pub fn Reading.tasks(self) -> List<Task> {
 pub fn Reading.text(self) -> Text {
   claim result == sentence_of(self)
 
-  var text: Text = @verb.name
+  var text: Text = if @has_and { "and {@verb.name}" } else { @verb.name }
   for phrase in @phrases {
     text.add(if phrase.follows_comma { ", " } else { " " })
+    if phrase.has_and { text.add("and ") }
     if phrase.determiner is some(determiner) { text.add("{determiner.text} ") }
     text.add(phrase.noun.text)
   }
@@ -78,8 +89,15 @@ pub fn Reading.text(self) -> Text {
 }
 
 pub spec fn sentence_of(reading: Reading) -> [u8] {
-  reading.verb.name.bytes
-    + reading.phrases.flat_map(phrase => gap(phrase.follows_comma) + wording_of(phrase))
+  conjunction(reading.has_and)
+    + reading.verb.name
+    + reading.phrases.flat_map(
+      phrase => gap(phrase.follows_comma) + conjunction(phrase.has_and) + wording_of(phrase)
+    )
+}
+
+spec fn conjunction(has_and: Bool) -> [u8] {
+  if has_and { "and " } else { "" }
 }
 
 spec fn wording_of(phrase: Phrase) -> [u8] {
@@ -95,8 +113,9 @@ pub spec fn is_grammatical(phrase: Phrase) -> Bool {
 
 // Word for word, the phrase has exactly the part's consonants, and all of its vowels.
 pub spec fn restores(phrase: Phrase, part: Part) -> Bool {
-  words = part.words
+  words = part.without_and()
   phrase.follows_comma == part.follows_comma
+    and phrase.has_and == part.has_and()
     and words.size == (if phrase.determiner is none { 1 } else { 2 })
     and script.is_faithful(words[words.size - 1], phrase.noun.text)
     and if phrase.determiner is some(determiner) { script.is_faithful(words[0], determiner.text) }
@@ -112,7 +131,8 @@ pub spec fn could_list(parts: [Part], phrases: [Phrase]) -> Bool {
 }
 
 pub spec fn could_mean(order: Order, reading: Reading) -> Bool {
-  order.verb.words is [marks]
+  reading.has_and == order.verb.has_and()
+    and order.verb.without_and() is [marks]
     and script.is_faithful(marks, reading.verb.name)
     and could_list(order.things, reading.phrases)
 }
@@ -130,12 +150,13 @@ pub fn readings(order: Order) -> List<Reading> {
 
   claim result.is_empty() == not is_readable(order)
 
+  has_and = order.verb.has_and()
   lists = lists_for(order.things)
-  verbs_for(order.verb).flat_map(verb => lists.map(phrases => Reading { verb, phrases }))
+  verbs_for(order.verb).flat_map(verb => lists.map(phrases => Reading { has_and, verb, phrases }))
 }
 
 pub fn verbs_for(part: Part) -> List<Verb> {
-  [marks] = part.words else return []
+  [marks] = part.without_and() else return []
   Verb.all.filter(verb => script.fits(marks, verb.name))
 }
 
@@ -167,13 +188,17 @@ pub fn phrases_for(part: Part) -> List<Phrase> {
   }
 
   var found = List<Phrase>()
-  words = part.words
+  words = part.without_and()
   if words.size is not 1 | 2 { return found }
 
   for noun in lexicon.nouns {
     if not script.fits(words[words.size - 1], noun.text) { continue }
-    found.append(determiners_for(words, noun)
-      .map(determiner => Phrase { follows_comma: part.follows_comma, determiner, noun }))
+    found.append(determiners_for(words, noun).map(determiner => Phrase {
+      follows_comma: part.follows_comma,
+      has_and: part.has_and(),
+      determiner,
+      noun,
+    }))
   }
 
   found

@@ -33,6 +33,11 @@ test "a list has one verb, and a different thing in each part" {
   expect read_all(each("mlk got, gots", "mlk gt, gt, gt", "sll sheep, ths sheep")).is_empty()
 }
 
+test "either way to write and is read as and, wherever it stands" {
+  expect read_all("{each("nd", "and")} mlk got {each("nd", "and")} th pug, nd bull")
+    == ["and milk goat and the pug, and bull"]
+}
+
 test "each determiner in a list agrees with its own noun" {
   expect read_all("sll sm mal, n mol") == ["sell some mail, one mole", "sell some meal, one mole"]
   expect read_all("sw bts, sm bn").is_empty()

@@ -79,6 +79,25 @@ test "a part of one word, or a small word and another, joins the order before it
   expect written("milk goat, gt, sow corn").page() == ["mlk gt, gt", "sw crn"]
 }
 
+test "a part begins at each and, which it keeps" {
+  expect written("mend the gate and sow beets,beans, and corn. And milk the goat end a pig").page()
+    == ["mnd th gt", "nd sw bts, bns, nd crn", "and mlk th gt nd pg"]
+}
+
+test "a verb needs a thing in its own part" {
+  expect written(each("sow and beets", "sow, beets", "and, sow beets")) fails :unreadable(_)
+}
+
+test "the capital A of an and costs a vowel" {
+  expect written("sow beets And beans").vowels_left() == 2
+  expect written("sOw bEEts And beans") fails :too_many_vowels(4, 3)
+}
+
+test "a blank part before an and is dropped, and its comma is kept" {
+  expect written("sow beets,{each("", " a ", "\u{a0} ", ", \u{200b} ")}and beans").page()
+    == ["sw bts, nd bns"]
+}
+
 test "a list doesn't run past a full stop, or on to the next line" {
   expect written("sow beets{each(".", ";", "!", ",.", ".,")} beans") fails :unreadable(_)
   var letter = written("sow beets,")

@@ -50,7 +50,11 @@ pub fn draw_list(edit rng: random.Rng, things: Int) -> Text {
   first = rng.below(names.size - 12)
   among = if rng.below(2) == 0 { names[first..first + 12] } else { names[..] }
   var text = "{Verb.all[rng.below(Verb.all.size)].name} {draw_phrase(edit rng, among)}"
-  for _ in 1..things { text.add(", {draw_phrase(edit rng, among)}") }
+  for _ in 1..things {
+    text.add([", ", " and ", ", and "][rng.below(3)])
+    text.add(draw_phrase(edit rng, among))
+  }
+
   text
 }
 
@@ -65,38 +69,54 @@ pub data Sentence { verb: Verb, things: List<Thing>, in_full: Int, text: Text }
 
 // Every sentence that the marks are a way to write, whether or not it names a thing twice.
 fn loose_sentences(marks: Str) -> List<Sentence> {
-  (first, some(rest)) = marks.cut(' ') else return []
-  var found = Verb.all
-    .filter(verb => spellings[verb.name].has(copy first))
-    .map(verb => Sentence { verb, things: [], in_full: Int(first == verb.name), text: verb.name })
+  // Either way to write "and" becomes a word that no marks can be, as they have no capitals.
+  plain = marks.words().map(word => if is_and(word) { "AND" } else { word }).join(" ")
+  opening = if plain.starts_with("AND ") { "and " } else { "" }
+  (first, some(rest)) = plain.trim_prefix("AND ").cut(' ') else return []
+  if rest.starts_with("AND ") { return [] }  // The verb's own part has no thing.
 
-  for at, part in rest.split_text(", ") {
-    words = part.words().map(word => copy word)
-    gap = if at == 0 { " " } else { ", " }
-    var longer = List<Sentence>()
-    for name in names.filter(name => spellings[name.noun].has(words[words.size - 1])) {
-      phrases: List<Text> = match words.size {
-        1 => [name.noun]
-        2 => name.small_words
-          .filter(small => spellings[small].has(words[0]))
-          .map(small => "{small} {name.noun}")
-        else => []
-      }
+  var found = Verb.all.filter(verb => spellings[verb.name].has(copy first)).map(verb => Sentence {
+    verb,
+    things: [],
+    in_full: Int(first == verb.name),
+    text: "{opening}{verb.name}",
+  })
 
-      for phrase in phrases {
-        longer.append(found.map(start => Sentence {
-          verb: start.verb,
-          things: start.things + [name.thing],
-          in_full: start.in_full + Int(words.last() == name.noun),
-          text: "{start.text}{gap}{phrase}",
-        }))
-      }
+  for at, stretch in rest.split_text(", ") {
+    opens_with_and = stretch.starts_with("AND ")
+    for place, part in stretch.trim_prefix("AND ").split_text(" AND ") {
+      comma = if at > 0 and place == 0 { "," } else { "" }
+      gap = if place > 0 or opens_with_and { "{comma} and " } else { "{comma} " }
+      found = with_each_phrase(found, gap, part.words().map(word => copy word))
     }
-
-    found = longer
   }
 
   found
+}
+
+// Each sentence so far, followed by each thing that the words are a way to write.
+fn with_each_phrase(found: [Sentence], gap: Str, words: [Text]) -> List<Sentence> {
+  var longer = List<Sentence>()
+  for name in names.filter(name => spellings[name.noun].has(words[words.size - 1])) {
+    phrases: List<Text> = match words.size {
+      1 => [name.noun]
+      2 => name.small_words
+        .filter(small => spellings[small].has(words[0]))
+        .map(small => "{small} {name.noun}")
+      else => []
+    }
+
+    for phrase in phrases {
+      longer.append(found.map(start => Sentence {
+        verb: start.verb,
+        things: start.things + [name.thing],
+        in_full: start.in_full + Int(words.last() == name.noun),
+        text: "{start.text}{gap}{phrase}",
+      }))
+    }
+  }
+
+  longer
 }
 
 // Every sentence that the marks are a way to write.
@@ -136,40 +156,60 @@ pub fn top_two(reader: Circumstances, marks: Str) -> (Scored, Scored?) {
   )
 }
 
-fn is_list_item(part: Str) -> Bool {
-  words = part.words().map(word => copy word)
+fn is_and(word: Str) -> Bool { ways_to_write("and").has(copy word) }
+
+fn is_list_item(part: [Text]) -> Bool {
+  words = part.filter(word => not is_and(word))
   words.size == 1 or (words.size == 2 and small_words.any(small => spellings[small].has(words[0])))
 }
 
-// The orders on a typed line, as they reach the page. The only white space it knows is ASCII.
-pub fn orders_on(line: Str) -> List<Text> {
-  var orders = List<Text>(), part = "", can_join = false
+// The words and stops of a typed line, as they reach the page, with a "." at the end. The only
+// white space it knows is ASCII.
+fn tokens_on(line: Str) -> List<Text> {
+  var spaced = ""
   for char in "{line}.".chars {
     match char {
       'a' | 'e' | 'i' | 'o' | 'u' => {}
-      ' ' | '\t' => if part != "" and not part.ends_with(" ") { part.add(" ") }
-      '.' | ',' | ';' | '!' => {
-        if part != "" {
-          marks: Text = replace(edit part, "").trim_end()
-          if can_join and is_list_item(marks) {
-            orders[orders.size - 1].add(", {marks}")
-          } else {
-            orders.push(marks)
-          }
+      '.' | ';' | '!' => spaced.add(" . ")
+      ',' => spaced.add(" , ")
+      else => spaced.push_char(char.lower_ascii())
+    }
+  }
 
-          can_join = true
-        }
+  spaced.words().map(word => copy word)
+}
 
-        if char != ',' { can_join = false }
+// The orders on a typed line, as they stand on the page.
+pub fn orders_on(line: Str) -> List<Text> {
+  var orders = List<Text>(), part = List<Text>(), can_join = false, gap = " "
+  for token in tokens_on(line) {
+    if (token == "." or token == "," or is_and(token)) and not part.is_empty() {
+      if can_join and is_list_item(part) {
+        orders[orders.size - 1].add(gap + part.join(" "))
+      } else {
+        orders.push(part.join(" "))
       }
-      else => part.push_char(char.lower_ascii())
+
+      part.clear()
+      can_join = true
+      gap = " "
+    }
+
+    match token {
+      "." => can_join = false
+      "," => gap = ", "
+      else => part.push(token)
     }
   }
 
   orders
 }
 
-pub fn count_things(orders: [Text]) -> Int { orders.sum(order => 1 + order.count(", ")) }
+// A part begins each order, and follows each comma. So does each other "and".
+pub fn count_things(orders: [Text]) -> Int {
+  orders.sum(order => order.split_text(", ")
+    .sum(stretch => { 1 + stretch.words().list()[1..].count(word => is_and(word)) }))
+}
 
 pub fn count_vowels(text: Str) -> Int { text.bytes.count(letter => "aeiouAEIOU".has(letter)) }
 
@@ -199,8 +239,8 @@ pub fn first_fault(orders: [Text]) -> Fault? {
 // stray mark.
 pub fn draw_line(edit rng: random.Rng) -> Text {
   gaps = [" ", " ", "  ", "\t", " a "]
-  stops = [", ", ".", " ; ", "!", ",, e."]
-  strays = ["z", "?", "ö", " ", ",", "3"]
+  stops = [", ", ".", " ; ", "!", ",, e.", " and ", ", And ", ". and "]
+  strays = ["z", "?", "ö", " ", ",", "3", " and ", ";"]
   var line = ""
   for at in 0..1 + rng.below(3) {
     if at > 0 { line.add(stops[rng.below(stops.size)]) }

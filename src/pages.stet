@@ -128,18 +128,18 @@ pub fn refusal(reason: Refusal) -> Text {
 
 // Speaks of the first part that he can't read.
 fn why_unreadable(order: Order) -> Text {
-  if order.things.any(part => part.words.size is not 1 | 2) {
+  if order.things.any(part => part.without_and().size is not 1 | 2) {
     return "an order is a verb and a thing, as in \"mend the boat, sow beets\""
   }
 
   if grammar.verbs_for(order.verb).is_empty() {
-    return "Hobb knows no verb like {quoted(order.verb.words[0])}. Type words for a list"
+    return "Hobb knows no verb like {quoted(order.verb.without_and()[0])}. Type words for a list"
   }
 
   part = order.things.first_where(part => grammar.phrases_for(part).is_empty())
     else return "an order can't name the same thing twice"
 
-  words = part.words
+  words = part.without_and()
   noun = words[words.size - 1]
   if not lexicon.nouns.any(known => script.fits(noun, known.text)) {
     "Hobb knows no thing like {quoted(noun)}. Type words for a list"

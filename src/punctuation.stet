@@ -20,7 +20,7 @@ fn orders_among(parts: [Part]) -> List<Order> {
 }
 
 fn is_list_item(part: Part) -> Bool {
-  match part.words {
+  match part.without_and() {
     [_] => true
     [marks, _] => Determiner.all.any(small => script.fits(marks, small.text))
     else => false
@@ -33,8 +33,13 @@ fn parts_of(sentence: [u8]) -> List<Part> {
 
 // A sentence's first part counts as following a comma too. That never shows, as it begins an order.
 fn parts_between_commas(stretch: [u8]) -> List<Part> {
-  words = words_in(stretch)
-  if words.is_empty() { [] } else { [Part { words, follows_comma: true }] }
+  var parts = List<Part>()
+  for words in take cut_before(words_in(stretch), word => grammar.is_and(word)) {
+    if words.all(word => word.is_blank()) { continue }
+    parts.push(Part { words, follows_comma: parts.is_empty() })
+  }
+
+  parts
 }
 
 // The words that a line has between its stops, whether or not he could read them.
