@@ -220,6 +220,17 @@ test "help says that February's new jobs have only one letter" {
     """
 }
 
+test "help tells of lists, and of how they score" {
+  help = after(["help"])
+  expect help.cut_text("\n\n").0.ends_with("""
+    arrives as "mlk th got". Y is a consonant.
+    One verb can take a list: "sow beets, beans and corn". Hobb reads the verb once,
+    and never takes the same thing twice in a list. A letter can name six things.
+    """)
+
+  expect help.contains("\n  3         for each thing that makes sense\n")
+}
+
 test "February's warning follows the clerk, and isn't repeated over the draft" {
   var session = Desk(4, has_clerk: true), page = ""
   for _ in 0..11 { page = session.answer("send") }

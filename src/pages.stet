@@ -29,6 +29,8 @@ pub const help: Text = """
   Put each on its own line, or commas between them. A letter holds four orders,
   and three vowels. Write a vowel as a CAPITAL to smuggle it: "milk the gOat"
   arrives as "mlk th got". Y is a consonant.
+  One verb can take a list: "sow beets, beans and corn". Hobb reads the verb once,
+  and never takes the same thing twice in a list. A letter can name six things.
 
     send      post the letter, and let a month go by
     undo      strike out the last order
@@ -40,7 +42,7 @@ pub const help: Text = """
 
   Hobb keeps every consonant and every vowel that you send. He takes a word that's
   spelled out in full as it stands. Otherwise he picks the reading that scores most:
-    3         if it makes sense
+    3         for each thing that makes sense
     2         for each word that's in season
     2 to 6    for each word that's on his mind
   A tie goes to whichever comes first in the alphabet.
