@@ -150,9 +150,12 @@ pub fn readings(order: Order) -> List<Reading> {
 
   claim result.is_empty() == not is_readable(order)
 
+  verbs = verbs_for(order.verb)
+  if verbs.is_empty() { return [] }
+
   has_and = order.verb.has_and()
   lists = lists_for(order.things)
-  verbs_for(order.verb).flat_map(verb => lists.map(phrases => Reading { has_and, verb, phrases }))
+  verbs.flat_map(verb => lists.map(phrases => Reading { has_and, verb, phrases }))
 }
 
 pub fn verbs_for(part: Part) -> List<Verb> {

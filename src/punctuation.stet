@@ -15,7 +15,7 @@ pub fn orders_in(marks: [u8]) -> List<Order> {
 }
 
 // A list item joins the order before it, if there is one. Any other part begins a new order.
-fn orders_among(parts: [Part]) -> List<Order> {
+fn orders_among(take parts: List<Part>) -> List<Order> {
   cut_before(parts, part => not is_list_item(part)).map(run => Order(run))
 }
 
@@ -54,9 +54,9 @@ fn words_in(stretch: [u8]) -> List<Text> {
 }
 
 // Cuts the items into runs, with a new one at each item that `begins_run`.
-fn cut_before<T: Copy>(items: [T], begins_run: fn(T) -> Bool) -> List<List<T>> {
+fn cut_before<T>(take items: List<T>, begins_run: fn(T) -> Bool) -> List<List<T>> {
   var runs = List<List<T>>()
-  for item in items {
+  for item in take items {
     if runs.is_empty() or begins_run(item) {
       runs.push([item])
     } else {
