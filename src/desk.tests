@@ -130,6 +130,168 @@ test "any refusal is for the model's reason, has true numbers and costs nothing"
   }
 }
 
+test "March's heading can be typed as it stands" {
+  answers = answers_to(["sow beets, beans, corn, leeks and onions", "send", "second", "farm"])
+  expect answers[0] == """
+      1. sw bts, bns, crn, lks nd nns
+    1 order and 3 vowels left. Type send to post the letter.
+    """
+
+  expect answers[1].starts_with("""
+    Hobb reads:
+      sw bts, bns, crn, lks nd nns  ->  sow beets, beans, corn, leeks and onions
+
+    Hobb writes:
+      Dr mplyr,
+      hv swn th bts, n frly strght rws. (-1s)
+      hv swn th bns, n frly strght rws. (-1s)
+      hv swn th crn, n frly strght rws. (-1s)
+      hv swn th lks, n frly strght rws. (-1s)
+      hv swn th nns, n frly strght rws. (-1s)
+      * Th got s bt t kd
+    """)
+
+  expect answers[2] == """
+      sw bts, bns, crn, lks nd nns  best:    sow beets, beans, corn, leeks and onions   17 = sense 15 + season 2
+                                    second:  sow beets, beans, crane, leeks and onions  16 = sense 12 + season 4
+    """
+
+  expect answers[3].contains("Purse: 5s.")
+  expect answers[3].contains("mind: lake 6, aunt 4, beet 2, bean 2, corn 2, leek 2, onion 2,")
+}
+
+test "one misread verb spoils a whole list" {
+  answers = answers_to([
+    "mend the gate and the nets",
+    "send",
+    "second",
+    "mend the gate and the nEts",
+    "send",
+    "second",
+  ])
+  expect answers[2] == """
+      mnd th gt nd th nts  best:    mind the goat and the aunts  16 = sense 6 + season 4 + mind 6
+                           second:  mind the gate and the aunts  13 = sense 3 + season 2 + mind 8
+    """
+
+  expect answers[4].contains("=== May, in spring. Purse 9s")
+  expect answers[5] == """
+      mnd th gt nd th nets  best:    mind the goat and the nets  13 = sense 3 + season 6 + mind 4, 1 spelled out
+                            second:  mend the gate and the nets  12 = sense 6 + season 2 + mind 4, 1 spelled out
+    """
+}
+
+test "the same marks twice in a list are two things, with no second reading" {
+  answers = answers_to([
+    "mEnd the gate and the gate",
+    "milk the duck, the dock",
+    "sell the cAt and the cAt",
+    "send",
+    "second",
+  ])
+  expect answers[2].ends_with("\n0 orders and 0 vowels left. Type send to post the letter.")
+  expect answers[3].contains("=== April, in spring. Purse 19s")
+  expect answers[4] == """
+      mend th gt nd th gt   best:    mend the gate and the goat  7 = sense 3 + season 2 + mind 2, 1 spelled out
+                            second:  (none)
+      mlk th dck, th dck    best:    milk the dock, the duck     5 = sense 3 + season 2
+                            second:  (none)
+      sll th cat nd th cat  best:    sell the cat and the coat   6 = sense 6, 1 spelled out
+                            second:  (none)
+    """
+}
+
+test "an order keeps the and that begins it, in the draft and in the reading" {
+  answers = answers_to([
+    "mEnd the gate and sow beets,beans, and corn. And milk the goat",
+    "undo",
+    "undo",
+    "and shoo a mole And some hares",
+    "send",
+    "second",
+  ])
+  expect answers[0] == """
+      1. mend th gt
+      2. nd sw bts, bns, nd crn
+      3. and mlk th gt
+    1 order and 1 vowel left. Type send to post the letter.
+    """
+
+  expect answers[2] == "  1. mend th gt\n3 orders and 2 vowels left. Type send to post the letter."
+  expect answers[5] == """
+      mend th gt           best:    mend the gate                 5 = sense 3 + mind 2, 1 spelled out
+                           second:  mend the goat                 2 = season 2, 1 spelled out
+      nd sh ml and sm hrs  best:    and shoo mole and some hares  10 = sense 6 + season 4
+                           second:  and shoe mule and some hares  5 = sense 3 + season 2
+    """
+}
+
+test "a line is refused for a fifth order, then for a seventh thing, and then for its vowels" {
+  five_things = "sow beets, beans, corn, leeks and onions"
+  no_things = "Not written: a letter names only 6 things."
+  expect after([
+    five_things,
+    each("mend the gate and the nets", "mEnd the gAte and the nEts and zebras"),
+  ]) == no_things
+  expect after([five_things, "mEnd the gAte and the nEts"]) == no_things
+  expect after([five_things, "milk the gOat", "feed the pig"]) == no_things
+
+  four_orders = "feed the pig, ride the mule, milk the goat, sow beets and beans"
+  expect after([four_orders])
+    .ends_with("\n0 orders and 3 vowels left. Type send to post the letter.")
+  expect after([four_orders, each("shoo the moles", "shoo moles and hares")])
+    == "Not written: a letter holds only 4 orders."
+  expect after([
+    four_orders,
+    "undo",
+    each("sow bEEts and lEEks", "sow bEEts and bEEts", "sow zEbrAs And lEeks"),
+  ]) == "Not written: that takes 4 capital vowels, and you have 3 left."
+}
+
+test "a list is refused for its first part that Hobb can't read, or else for a thing named twice" {
+  no_order = "an order is a verb and a thing, as in \"mend the boat, sow beets\""
+  (line, why) = each(
+    ("sow beets and zebras", "Hobb knows no thing like \"zbrs\". Type words for a list"),
+    ("sow beets, some bean", "before \"bn\", Hobb can make nothing of \"sm\""),
+    ("sow beets, some bean, zebras", "before \"bn\", Hobb can make nothing of \"sm\""),
+    ("sow beets and catch the mole", "Hobb knows no verb like \"ctch\". Type words for a list"),
+    ("catch moles and zebras", "Hobb knows no verb like \"ctch\". Type words for a list"),
+    ("the goat and the pig", "Hobb knows no verb like \"th\". Type words for a list"),
+    ("sow beets and", no_order),
+    ("sow beets and and beans", no_order),
+    ("sow beets; beans", no_order),
+    ("and beans", no_order),
+    ("tickle, zebras", no_order),
+    ("feed the nuns, the onions and the nuns", "an order can't name the same thing twice"),
+    ("milk gOat and gOats", "an order can't name the same thing twice"),
+    ("milk gOat, gOat and zebra", "Hobb knows no thing like \"zbr\". Type words for a list"),
+  )
+
+  expect answers_to(["sow beets", line, ""])[1..] == [
+    "Not written: {why}.",
+    "  1. sw bts\n3 orders and 3 vowels left. Type send to post the letter.",
+  ]
+}
+
+test "each thing in a list is paid for in turn, until the purse is empty" {
+  answers =
+    answers_to(["buy a pUg, a shIp and a hEarse", "sell the goat and the nets", "send", "clerk"])
+  expect answers[2].starts_with("""
+    Hobb reads:
+      by pug, ship nd hers  ->  buy pug, ship and hearse
+      sll th gt nd th nts   ->  sell the goat and the nets
+    """)
+
+  expect answers[3].lines()[2..8] == [
+    "  I have bought the pug, and trust you have a plan. (-6s)",
+    "  I have bought the ship, and trust you have a plan. (-4s)",
+    "  We cannot afford the hearse. I did ask nicely.",
+    "  I sold the goat as you wished, and only wept a little. (+3s)",
+    "  I sold the nets as you wished, and only wept a little. (+2s)",
+    "  * The hares are in the cabbages. Shall I shoo them?",
+  ]
+}
+
 test "Hobb shows his second-best reading, and why it lost" {
   // This year opens with the gate off its hinges.
   expect after(["milk the goat, milk the gOat", "send", "second"]) == """

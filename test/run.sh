@@ -35,3 +35,12 @@ expect_text out '1. mlk th gt'
 } | "$PROGRAM" > out
 expect_text out 'that takes 3,000,000 capital vowels, and you have 3 left.'
 expect_text out '4 orders and 3 vowels left.'
+
+# A huge list is refused before Hobb tries to read it, and one with 15,000 readings is read.
+{
+  printf 'sow beets'
+  yes ' and beets, beets' | head -n 500000 | tr -d '\n'
+  printf '\nsw bt, bll, crn, hrs, ml, shp\nsend\nsecond\n'
+} | "$PROGRAM" --seed 7 > out
+expect_text out 'Not written: a letter names only 6 things.'
+expect_text out 'best:    sew boat, ball, crane, hearse, mole, ship  16 = sense 12 + season 4'
