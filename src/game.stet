@@ -88,12 +88,16 @@ fn read_letter(reader: Circumstances, sent: Letter) -> List<Interpretation> {
   claim never panics
   claim terminates
   claim is_read_by(result, reader, sent)
+  claim result.sum(found => found.best.reading.phrases.size) == sent.things_named()
 
   sent.orders.map(order => reader.interpret(order) else panic("a letter's orders have readings"))
 }
 
 // What the best readings tell him to do, order by order and from left to right.
 fn tasks_in(readings: [Interpretation]) -> List<Task> {
+  claim result == readings.flat_map(found => found.best.reading.tasks())
+  claim result.size == readings.sum(found => found.best.reading.phrases.size)
+
   readings.flat_map(found => found.best.reading.tasks())
 }
 
@@ -127,7 +131,9 @@ pub fn Game.send(edit self, sent: Letter) {
   readings = read_letter(@steward, sent)
   @report = Report { readings }
   @steward.let_thoughts_fade()
-  for at, task in tasks_in(readings) {
+  tasks = tasks_in(readings)
+  prove tasks.size == sent.things_named()
+  for at, task in tasks {
     invariant @report.outcomes.size == at
     invariant @farm.purse == old @farm.purse + @report.outcomes.sum(told => told.shillings)
     invariant every open in @open_jobs { (old @open_jobs).has(open) }

@@ -1,5 +1,7 @@
 // An order is a verb and a list of nouns, each with or without a determiner. This module finds
 // every such sentence that some marks could stand for.
+part proofs/grammar
+
 import ./lexicon { Determiner, Noun, Thing, Verb }
 import ./script
 
@@ -12,9 +14,17 @@ pub fn is_and(marks: Str) -> Bool {
 // Some words of an order, as they stand on the page. The first may be an "and".
 pub data Part { words: List<Text>, follows_comma: Bool = false }
 
-pub fn Part.has_and(self) -> Bool { @words.first() is some(word) and is_and(word) }
+pub fn Part.has_and(self) -> Bool {
+  claim result == (@words.size > 0 and script.is_faithful(@words[0], "and"))
 
-pub fn Part.without_and(self) -> [Text] { @words[Int(@has_and())..] }
+  @words.first() is some(word) and is_and(word)
+}
+
+pub fn Part.without_and(self) -> [Text] {
+  claim result == if @has_and() { @words[1..] } else { @words[..] }
+
+  @words[Int(@has_and())..]
+}
 
 // One order as it stands on the page. Its first part is cut in two after the verb, so that the
 // first thing is like any other.
@@ -22,10 +32,21 @@ pub data Order { verb: Part, things: List<Part> }
 
 pub fn Order.new(parts: [Part]) -> Order {
   require not parts.is_empty()
+  claim is_made_of(result, parts)
 
   words = parts[0].words
   end = min(words.size, Int(parts[0].has_and()) + 1)
   Order { verb: Part { words: words[..end] }, things: [Part { words: words[end..] }] + parts[1..] }
+}
+
+// The order has just these parts, with the first cut after its verb.
+pub spec fn is_made_of(order: Order, parts: [Part]) -> Bool {
+  parts.size > 0
+    and order.things.size == parts.size
+    and order.verb.words + order.things[0].words == parts[0].words
+    and order.verb.without_and().size == min(parts[0].without_and().size, 1)
+    and not order.things[0].follows_comma
+    and order.things[1..] == parts[1..]
 }
 
 pub fn Order.text(self) -> Text {
@@ -41,11 +62,16 @@ pub fn Order.text(self) -> Text {
 }
 
 pub spec fn page_of(order: Order) -> [u8] {
-  order.verb.words.join(" ").bytes
-    + order.things.flat_map(part => gap(part.follows_comma) + part.words.join(" "))
+  opaque
+
+  order.verb.words.join(" ").bytes + page_of_list(order.things)
 }
 
-spec fn gap(follows_comma: Bool) -> [u8] {
+pub spec fn page_of_list(parts: [Part]) -> [u8] {
+  parts.flat_map(part => gap(part.follows_comma) + part.words.join(" "))
+}
+
+pub spec fn gap(follows_comma: Bool) -> [u8] {
   if follows_comma { ", " } else { " " }
 }
 
@@ -89,11 +115,15 @@ pub fn Reading.text(self) -> Text {
 }
 
 pub spec fn sentence_of(reading: Reading) -> [u8] {
-  conjunction(reading.has_and)
-    + reading.verb.name
-    + reading.phrases.flat_map(
-      phrase => gap(phrase.follows_comma) + conjunction(phrase.has_and) + wording_of(phrase)
-    )
+  opaque
+
+  conjunction(reading.has_and) + reading.verb.name + wording_of_list(reading.phrases)
+}
+
+spec fn wording_of_list(phrases: [Phrase]) -> [u8] {
+  phrases.flat_map(
+    phrase => gap(phrase.follows_comma) + conjunction(phrase.has_and) + wording_of(phrase)
+  )
 }
 
 spec fn conjunction(has_and: Bool) -> [u8] {
@@ -121,10 +151,16 @@ pub spec fn restores(phrase: Phrase, part: Part) -> Bool {
     and if phrase.determiner is some(determiner) { script.is_faithful(words[0], determiner.text) }
 }
 
+pub spec fn could_name(part: Part, phrase: Phrase) -> Bool {
+  opaque
+
+  is_grammatical(phrase) and restores(phrase, part)
+}
+
 // There's a phrase for each part, and no thing comes twice.
 pub spec fn could_list(parts: [Part], phrases: [Phrase]) -> Bool {
   phrases.size == parts.size
-    and (every at, phrase in phrases { is_grammatical(phrase) and restores(phrase, parts[at]) })
+    and (every at, phrase in phrases { could_name(parts[at], phrase) })
     and every at, phrase in phrases {
       every earlier in 0..at { phrases[earlier].noun.thing != phrase.noun.thing }
     }
@@ -135,6 +171,23 @@ pub spec fn could_mean(order: Order, reading: Reading) -> Bool {
     and order.verb.without_and() is [marks]
     and script.is_faithful(marks, reading.verb.name)
     and could_list(order.things, reading.phrases)
+}
+
+// Taken whole, with its commas and each "and", the sentence that he shows has exactly the
+// consonants of the order that the page shows, and all of its vowels.
+pub proof fn sentence_is_faithful(order: Order, reading: Reading) {
+  require could_mean(order, reading)
+  claim script.is_faithful(page_of(order), sentence_of(reading))
+
+  opening = conjunction(reading.has_and) + reading.verb.name
+  and_is_faithful(order.verb, reading.verb.name)
+  list_is_faithful(order.things, reading.phrases)
+  script.faithful_joins(
+    order.verb.words.join(" "),
+    opening,
+    page_of_list(order.things),
+    wording_of_list(reading.phrases),
+  )
 }
 
 pub spec fn is_readable(order: Order) -> Bool {
@@ -155,26 +208,67 @@ pub fn readings(order: Order) -> List<Reading> {
 
   has_and = order.verb.has_and()
   lists = lists_for(order.things)
-  verbs.flat_map(verb => lists.map(phrases => Reading { has_and, verb, phrases }))
+  var found = List<Reading>()
+  for at, verb in verbs {
+    invariant every reading in found { could_mean(order, reading) }
+    invariant every reading: Reading {
+      if reading.has_and == has_and
+          and verbs[..at].has(reading.verb)
+          and lists.has(reading.phrases) {
+        found.has(reading)
+      }
+    }
+
+    found.append(lists.map(phrases => Reading { has_and, verb, phrases }))
+  }
+
+  found
 }
 
 pub fn verbs_for(part: Part) -> List<Verb> {
+  claim every verb: Verb {
+    result.has(verb) == (part.without_and() is [marks] and script.is_faithful(marks, verb.name))
+  }
+
   [marks] = part.without_and() else return []
   Verb.all.filter(verb => script.fits(marks, verb.name))
 }
 
 // Every way to read each part as a different thing.
 fn lists_for(parts: [Part]) -> List<List<Phrase>> {
+  claim every list: List<Phrase> { result.has(list) == could_list(parts, list) }
+
   var lists: List<List<Phrase>> = [[]]
-  for part in parts { lists = with_one_more(lists, phrases_for(part)) }
+  for at, part in parts {
+    invariant every list: List<Phrase> { lists.has(list) == could_list(parts[..at], list) }
+
+    lists = with_one_more(lists, phrases_for(part))
+    prove every list: List<Phrase> { lists.has(list) == could_list(parts[..at + 1], list) } by {
+      last_part_is_last_phrase(parts[..at + 1], list)
+      prove parts[..at + 1][..at] == parts[..at]
+    }
+  }
+
   lists
 }
 
 // Each list, followed by each phrase whose thing it doesn't have yet.
 fn with_one_more(lists: [List<Phrase>], phrases: [Phrase]) -> List<List<Phrase>> {
+  claim every list: List<Phrase> { result.has(list) == is_one_more(list, lists, phrases) }
+
   var longer = List<List<Phrase>>()
-  for list in lists {
-    for phrase in phrases {
+  for lists_done, list in lists {
+    invariant every other: List<Phrase> {
+      longer.has(other) == is_one_more(other, lists[..lists_done], phrases)
+    }
+
+    spec before = longer
+    for phrases_done, phrase in phrases {
+      invariant every other: List<Phrase> {
+        longer.has(other)
+          == (before.has(other) or is_one_more(other, [list], phrases[..phrases_done]))
+      }
+
       if not list.any(earlier => earlier.noun.thing == phrase.noun.thing) {
         longer.push(list + [phrase])
       }
@@ -184,17 +278,32 @@ fn with_one_more(lists: [List<Phrase>], phrases: [Phrase]) -> List<List<Phrase>>
   longer
 }
 
+spec fn is_one_more(list: [Phrase], lists: [List<Phrase>], phrases: [Phrase]) -> Bool {
+  last = list.last() else return false
+  start = list[..list.size - 1]
+  lists.has(start)
+    and phrases.has(last)
+    and not start.any(earlier => earlier.noun.thing == last.noun.thing)
+}
+
 // Every way to read one part as a thing.
 pub fn phrases_for(part: Part) -> List<Phrase> {
-  claim every phrase: Phrase {
-    result.has(phrase) == (is_grammatical(phrase) and restores(phrase, part))
-  }
+  claim every phrase: Phrase { result.has(phrase) == could_name(part, phrase) }
 
   var found = List<Phrase>()
   words = part.without_and()
   if words.size is not 1 | 2 { return found }
 
-  for noun in lexicon.nouns {
+  for nouns_done, noun in lexicon.nouns {
+    invariant every phrase in found { is_grammatical(phrase) and restores(phrase, part) }
+    invariant every phrase: Phrase {
+      if restores(phrase, part)
+          and is_grammatical(phrase)
+          and lexicon.nouns[..nouns_done].has(phrase.noun) {
+        found.has(phrase)
+      }
+    }
+
     if not script.fits(words[words.size - 1], noun.text) { continue }
     found.append(determiners_for(words, noun).map(determiner => Phrase {
       follows_comma: part.follows_comma,

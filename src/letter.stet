@@ -82,6 +82,10 @@ fn Letter.followed_by(self, orders: [Order]) -> Letter {
   for at, order in orders {
     invariant longer.orders == @orders + orders[..at]
 
+    prove orders == orders[..at] + [order] + orders[at + 1..]
+    prove vowels_on(orders) >= vowels_on(orders[..at]) + script.vowels_in(grammar.page_of(order))
+    prove things_on(orders) >= things_on(orders[..at]) + order.things.size
+
     // The first order that can't be added gives the reason, but the numbers are the whole line's.
     if longer.orders.size == max_orders { fail Refusal.too_many_orders }
     if order.things.size > max_things - longer.things_named() { fail Refusal.too_many_things }

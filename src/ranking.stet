@@ -24,10 +24,13 @@ pub spec fn has_runner_up(found: Interpretation, reader: Circumstances) -> Bool 
 }
 
 spec fn is_rival(reading: Reading, found: Interpretation) -> Bool {
-  best = found.best.reading
-  could_mean(found.order, reading)
-    and (reading.verb != best.verb
-      or any thing: Thing { names(reading, thing) != names(best, thing) })
+  could_mean(found.order, reading) and differs(reading, found.best.reading)
+}
+
+spec fn differs(a: Reading, b: Reading) -> Bool {
+  opaque
+
+  a.verb != b.verb or any thing: Thing { names(a, thing) != names(b, thing) }
 }
 
 spec fn names(reading: Reading, thing: Thing) -> Bool {
@@ -84,4 +87,15 @@ spec fn season_points(reader: Circumstances, reading: Reading) -> Int {
 spec fn mind_points(reader: Circumstances, reading: Reading) -> Int {
   (reader.thoughts.get(:verb(reading.verb)) else 0)
     + reading.phrases.sum(phrase => reader.thoughts.get(:thing(phrase.noun.thing)) else 0)
+}
+
+proof fn in_full_is_one_wording(order: Order, meant: Reading, read: Reading) {
+  require could_mean(order, meant), could_mean(order, read)
+  require words_in_full(order, read) >= words_in_full(order, meant)
+  require words_in_full(order, meant) == 1 + order.things.size
+  claim read.verb == meant.verb
+  claim every at, phrase in read.phrases { phrase.noun.text == meant.phrases[at].noun.text }
+
+  prove every at in 0..order.things.size { is_in_full(order, meant, at) }
+  prove every at in 0..order.things.size { is_in_full(order, read, at) }
 }

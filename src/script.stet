@@ -71,6 +71,28 @@ pub spec fn is_faithful(marks: [u8], word: [u8]) -> Bool {
   consonants(marks) == consonants(word) and keeps_marks(marks, word)
 }
 
+pub proof fn faithful_to_itself(marks: [u8]) {
+  claim is_faithful(marks, marks)
+
+  if marks.size > 0 { faithful_to_itself(marks[1..]) }
+}
+
+pub proof fn faithful_joins(marks: [u8], word: [u8], next_marks: [u8], next_word: [u8]) {
+  require is_faithful(marks, word), is_faithful(next_marks, next_word)
+  decreases word.size
+  claim is_faithful(marks + next_marks, word + next_word)
+
+  if word.size > 0 {
+    prove (word + next_word)[1..] == word[1..] + next_word
+    if marks.size > 0 and marks[0] == word[0] and keeps_marks(marks[1..], word[1..]) {
+      prove (marks + next_marks)[1..] == marks[1..] + next_marks
+      faithful_joins(marks[1..], word[1..], next_marks, next_word)
+    } else {
+      faithful_joins(marks, word[1..], next_marks, next_word)
+    }
+  }
+}
+
 proof fn adding_vowels_is_faithful(marks: [u8], word: [u8]) {
   claim if adds_only_vowels(marks, word) { is_faithful(marks, word) }
 

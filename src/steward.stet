@@ -67,6 +67,19 @@ pub fn Circumstances.appeal(self, order: Order, reading: Reading) -> Appeal {
   }
 
   for at, phrase in reading.phrases {
+    invariant appeal.spelled_out
+      == Int(order.verb.words.last() == verb.name)
+        + range_list(0, at).count(done => is_in_full(order, reading, done))
+    invariant appeal.sense
+      == 3 * reading.phrases[..at].count(done => verb.suits.has(done.noun.thing.kind))
+    invariant appeal.season
+      == 2 * Int(verb.season == @season)
+        + 2 * reading.phrases[..at].count(done => done.noun.thing.season == @season)
+    invariant appeal.mind
+      == (@thoughts.get(:verb(verb)) else 0)
+        + reading.phrases[..at].sum(done => @thoughts.get(:thing(done.noun.thing)) else 0)
+    invariant appeal.mind <= 6 + 6 * at
+
     thing = phrase.noun.thing
     if order.things[at].words.last() == phrase.noun.text { appeal.spelled_out += 1 }
     if verb.suits.has(thing.kind) { appeal.sense += sense_weight }
@@ -127,15 +140,32 @@ pub fn Circumstances.interpret(self, order: Order) -> Interpretation? {
   choices =
     grammar.readings(order).map(reading => Choice { reading, appeal: @appeal(order, reading) })
   best = try favorite(choices)
+  prove every meant: Reading {
+    if could_mean(order, meant) and words_in_full(order, meant) == 1 + order.things.size {
+      best.reading.verb == meant.verb and every at, phrase in best.reading.phrases {
+        phrase.noun.text == meant.phrases[at].noun.text
+      }
+    }
+  } by {
+    in_full_is_one_wording(order, meant, best.reading)
+  }
+
   second = favorite(choices.filter(choice => not has_same_deeds(choice.reading, best.reading)))
   Interpretation { order, best, second }
 }
 
 // The same things in other places are the same deeds.
 fn has_same_deeds(a: Reading, b: Reading) -> Bool {
+  claim result == not differs(a, b)
+
   a.verb == b.verb and has_things_of(a, b) and has_things_of(b, a)
 }
 
 fn has_things_of(reading: Reading, other: Reading) -> Bool {
+  claim result == every thing: Thing {
+    if names(other, thing) { names(reading, thing) }
+  }
+
+  prove every phrase in other.phrases { names(other, phrase.noun.thing) }
   other.phrases.all(named => reading.phrases.any(phrase => phrase.noun.thing == named.noun.thing))
 }

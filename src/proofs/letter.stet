@@ -13,8 +13,31 @@ proof fn vowels_are_among_letters(orders: [Order]) {
   claim vowels_on(orders) == script.vowels_in(letters_in(orders))
 
   if orders.size > 0 {
-    joining_keeps_vowels(orders[0].verb.words)
+    page_keeps_vowels(orders[0])
     vowels_are_among_letters(orders[1..])
+  }
+}
+
+proof fn page_keeps_vowels(order: Order) {
+  claim script.vowels_in(grammar.page_of(order)) == script.vowels_in(letters_in([order]))
+
+  joining_keeps_vowels(order.verb.words)
+  list_keeps_vowels(order.things)
+}
+
+proof fn list_keeps_vowels(parts: [grammar.Part]) {
+  decreases parts.size
+  claim script.vowels_in(grammar.page_of_list(parts))
+    == script.vowels_in(punctuation.letters_among(parts))
+
+  if parts.size > 0 {
+    joining_keeps_vowels(parts[0].words)
+    list_keeps_vowels(parts[1..])
+    first = grammar.gap(parts[0].follows_comma) + parts[0].words.join(" ")
+    prove grammar.page_of_list(parts) == first + grammar.page_of_list(parts[1..])
+    prove script.vowels_in(first) == script.vowels_in(parts[0].words.join(" "))
+    prove punctuation.letters_among(parts)
+      == punctuation.letters_of(parts[0].words) + punctuation.letters_among(parts[1..])
   }
 }
 
