@@ -206,6 +206,8 @@ fn Game.record(edit self, take outcome: Outcome) {
 }
 
 fn Game.age_jobs(edit self) {
+  claim @farm.purse - @report.outcomes.sum(told => told.shillings)
+    == old @farm.purse - (old @report.outcomes).sum(told => told.shillings)
   claim @report.outcomes.size >= old @report.outcomes.size
   claim every at in old @report.outcomes.size..@report.outcomes.size {
     is_penalty(@report.outcomes[at], old @open_jobs)

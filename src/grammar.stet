@@ -210,7 +210,6 @@ pub fn readings(order: Order) -> List<Reading> {
   lists = lists_for(order.things)
   var found = List<Reading>()
   for at, verb in verbs {
-    invariant every reading in found { could_mean(order, reading) }
     invariant every reading: Reading {
       if reading.has_and == has_and
           and verbs[..at].has(reading.verb)
@@ -240,13 +239,10 @@ fn lists_for(parts: [Part]) -> List<List<Phrase>> {
 
   var lists: List<List<Phrase>> = [[]]
   for at, part in parts {
+    // These are all the ways to read the parts so far, and no others.
     invariant every list: List<Phrase> { lists.has(list) == could_list(parts[..at], list) }
 
     lists = with_one_more(lists, phrases_for(part))
-    prove every list: List<Phrase> { lists.has(list) == could_list(parts[..at + 1], list) } by {
-      last_part_is_last_phrase(parts[..at + 1], list)
-      prove parts[..at + 1][..at] == parts[..at]
-    }
   }
 
   lists
@@ -257,11 +253,7 @@ fn with_one_more(lists: [List<Phrase>], phrases: [Phrase]) -> List<List<Phrase>>
   claim every list: List<Phrase> { result.has(list) == is_one_more(list, lists, phrases) }
 
   var longer = List<List<Phrase>>()
-  for lists_done, list in lists {
-    invariant every other: List<Phrase> {
-      longer.has(other) == is_one_more(other, lists[..lists_done], phrases)
-    }
-
+  for list in lists {
     spec before = longer
     for phrases_done, phrase in phrases {
       invariant every other: List<Phrase> {

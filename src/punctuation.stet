@@ -19,7 +19,6 @@ pub fn orders_in(marks: [u8]) -> List<Order> {
 
   var orders = List<Order>()
   for at, sentence in sentences {
-    invariant orders == sentences[..at].flat_map(done => orders_in_sentence(done))
     invariant letters_in(orders) == sentences[..at].flat_map(done => letters(done))
 
     orders.append(orders_in_sentence(sentence))
@@ -37,7 +36,6 @@ fn orders_in_sentence(sentence: [u8]) -> List<Order> {
 
   runs = cut_before(parts_of(sentence), part => not is_list_item(part))
   orders = runs.map(run => Order(run))
-  prove falls_into(parts_of(sentence), runs, orders)
   proof orders_keep_letters(runs, orders)
   orders
 }
@@ -106,7 +104,6 @@ fn parts_between_commas(stretch: [u8]) -> List<Part> {
   for at, words in take runs {
     invariant parts.map(part => part.words) == all_runs[..at].filter(run => not is_all_blank(run))
     invariant letters_among(parts) == all_runs[..at].flat_map(run => letters_of(run))
-    invariant every place, part in parts { part.follows_comma == (place == 0) }
 
     proof blank_words_have_no_letters(words)
     if words.all(word => word.is_blank()) { continue }

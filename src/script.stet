@@ -83,9 +83,7 @@ pub proof fn faithful_joins(marks: [u8], word: [u8], next_marks: [u8], next_word
   claim is_faithful(marks + next_marks, word + next_word)
 
   if word.size > 0 {
-    prove (word + next_word)[1..] == word[1..] + next_word
     if marks.size > 0 and marks[0] == word[0] and keeps_marks(marks[1..], word[1..]) {
-      prove (marks + next_marks)[1..] == marks[1..] + next_marks
       faithful_joins(marks[1..], word[1..], next_marks, next_word)
     } else {
       faithful_joins(marks, word[1..], next_marks, next_word)

@@ -78,7 +78,6 @@ pub fn Circumstances.appeal(self, order: Order, reading: Reading) -> Appeal {
     invariant appeal.mind
       == (@thoughts.get(:verb(verb)) else 0)
         + reading.phrases[..at].sum(done => @thoughts.get(:thing(done.noun.thing)) else 0)
-    invariant appeal.mind <= 6 + 6 * at
 
     thing = phrase.noun.thing
     if order.things[at].words.last() == phrase.noun.text { appeal.spelled_out += 1 }
@@ -166,6 +165,5 @@ fn has_things_of(reading: Reading, other: Reading) -> Bool {
     if names(other, thing) { names(reading, thing) }
   }
 
-  prove every phrase in other.phrases { names(other, phrase.noun.thing) }
   other.phrases.all(named => reading.phrases.any(phrase => phrase.noun.thing == named.noun.thing))
 }

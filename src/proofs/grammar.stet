@@ -1,14 +1,5 @@
-// Why lists can be built a part at a time, and why faithful words make a faithful sentence.
+// Why faithful words make a faithful sentence.
 part of grammar
-
-proof fn last_part_is_last_phrase(parts: [Part], list: [Phrase]) {
-  require parts.size > 0
-  claim could_list(parts, list)
-    == (list.last() is some(last)
-      and could_list(parts[..parts.size - 1], list[..list.size - 1])
-      and could_name(parts[parts.size - 1], last)
-      and not list[..list.size - 1].any(earlier => earlier.noun.thing == last.noun.thing))
-}
 
 proof fn list_is_faithful(parts: [Part], phrases: [Phrase]) {
   require phrases.size == parts.size
@@ -40,8 +31,6 @@ proof fn phrase_is_faithful(part: Part, phrase: Phrase) {
   if phrase.determiner is some(determiner) {
     spaced_is_faithful(words[0], determiner.text, words[1], phrase.noun.text)
     prove words.join(" ") == words[0].bytes + " " + words[1]
-  } else {
-    prove words.join(" ") == words[0]
   }
 
   and_is_faithful(part, wording_of(phrase))
@@ -63,8 +52,6 @@ proof fn and_is_faithful(part: Part, wording: [u8]) {
   if part.has_and() {
     rest = part.without_and().join(" ")
     spaced_is_faithful(part.words[0], "and", rest, wording)
-    prove part.words.join(" ") == part.words[0].bytes + " " + rest
-    prove conjunction(true) + wording == "and".bytes + " " + wording
   }
 }
 
@@ -72,7 +59,5 @@ proof fn spaced_is_faithful(marks: [u8], word: [u8], next_marks: [u8], next_word
   require script.is_faithful(marks, word), script.is_faithful(next_marks, next_word)
   claim script.is_faithful(marks + " " + next_marks, word + " " + next_word)
 
-  script.faithful_to_itself(" ")
   script.faithful_joins(marks, word, " ", " ")
-  script.faithful_joins(marks + " ", word + " ", next_marks, next_word)
 }

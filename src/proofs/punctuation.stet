@@ -31,7 +31,6 @@ proof fn order_keeps_letters(run: [Part], order: Order) {
   prove letters_among(run) == letters_of(run[0].words) + letters_among(run[1..])
   prove letters_among(order.things)
     == letters_of(order.things[0].words) + letters_among(order.things[1..])
-  prove letters_of(run[0].words) == letters_of(order.verb.words) + letters_of(order.things[0].words)
 }
 
 proof fn runs_keep_letters(runs: [List<Text>]) {
@@ -45,10 +44,7 @@ proof fn blank_words_have_no_letters(words: [Text]) {
   decreases words.size
   claim if is_all_blank(words) { letters_of(words).is_empty() }
 
-  if words.size > 0 and is_all_blank(words) {
-    blank_has_no_letters(words[0])
-    blank_words_have_no_letters(words[1..])
-  }
+  if words.size > 0 and is_all_blank(words) { blank_words_have_no_letters(words[1..]) }
 }
 
 proof fn part_keeps_letters(part: [u8]) {
