@@ -1,7 +1,7 @@
 # Notes
 
 ## Open questions about the spec
-None.
+- When a `change` is refused for its vowels, should "you have N left" count the old order's vowels too? The ticket frees them for the new order, but rule 7 wants the letter as it stands, and a refusal leaves the old order in it. Rule 7 is kept. So a player who is told of 0 left can still spend as many as the old order has.
 
 ## Rules that must always hold
 1. The steward's reading has exactly the consonants that I wrote, in order.
@@ -16,6 +16,8 @@ None.
 10. A verb for seasonal farm work is in season just when that work can be done: spring for sow, summer for weed and shear, and autumn for reap.
 11. In a list, every thing gets the same verb, and no thing comes twice. Singular and plural are the same thing.
 12. An order of one thing is read and carried out just as it would be if there were no lists.
+13. Hobb reads and carries out a changed letter just as if I'd written it that way from the start.
+14. When I change an order, the orders that I didn't name keep their marks and their sequence.
 
 ## Other rules that a player would notice
 - An order is typed in plain English or in bare consonants, as the player likes. Small vowels fade, and CAPITAL ones are smuggled.
@@ -25,10 +27,13 @@ None.
 - A line is cut into parts at `.`, `,`, `;` and `!`, and before each "and". Blank parts are dropped.
 - Leaving its "and" aside, a part is a list item if it's one word, or two of which the first could be a determiner. It joins the order before it on that line, unless `.`, `;` or `!` comes between. Any other part begins a new order, which keeps its "and".
 - Where commas came before a list item, the page and the reading show one comma and a space.
-- A letter holds four orders and six things, and each part counts as a thing. The draft's "orders left" is how many more orders of one thing would fit. `undo` strikes out the last order, with its whole list.
+- A letter holds four orders and six things, and each part counts as a thing. The draft's "orders left" is how many more orders of one thing would fit. `undo` strikes out the draft's last order, with its whole list, whichever was changed last.
+- `change 2 mEnd the nets` strikes out order 2, with its whole list, writes the rest of the line in its place, and shows the draft. The rest is written like any other line, and never joins the order above it. It may hold several orders or none, and the later orders move down or up.
+- The old order's place, things and vowels are free for the new ones, and all the other orders keep theirs. A change that's refused strikes out nothing.
+- Any line whose first word is `change`, in capitals or not, is that command. The next word must be just 1, 2, 3 or 4, and the draft must have that order, or else the player is only asked which order to change. Once the year is over, it gets the same answer as `undo`.
 - An order is a verb and one or more things, each with or without a determiner that agrees with it. Marks that make no such sentence are refused at the desk, with the rest of their line, and cost nothing.
 - A line with several things wrong is refused for the first order that can't be added: for a fifth order, or else a seventh thing, or else too many vowels, or else its first part that Hobb can't read, or else for naming a thing twice. A bare "and" is an order with no verb or thing.
-- A line that's refused for its vowels is told how many capital A, E, I, O and U it has, in every order, even one that Hobb couldn't read. It's also told what the letter has left without that line, as a blank line shows.
+- A line that's refused for its vowels is told how many capital A, E, I, O and U it has, in every order, even one that Hobb couldn't read. It's also told what the letter has left without that line, as a blank line shows. That goes for a `change` too, but the capitals in the command itself aren't counted.
 - Y is a consonant. A word with no consonants, such as "a", vanishes, unless its vowel is smuggled.
 - `words` splits what follows it at spaces and stops, as a letter would, and lists each look-alike once. If none of it would reach the page, it lists all his words.
 - A verb or noun that's spelled out in full outranks any score. Otherwise no vowel could tell `bat` from boat. Agreement still comes first, so `sm bat` is some bait. So does naming different things, so `sll cat nd cat` is the cat and the coat.
