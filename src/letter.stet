@@ -67,38 +67,50 @@ pub fn Letter.write(edit self, typed: [u8]) {
 
   proof vowels_are_among_letters(orders_in(script.ink(typed)))
   proof only_capital_vowels_arrive(typed)
-  self = @followed_by(orders_in(script.ink(typed)))
+  self = @spliced(@orders.size, @orders.size, orders_in(script.ink(typed)))
 }
 
-// This is given only the marks, so not even its refusal can depend on what was meant.
-fn Letter.followed_by(self, orders: [Order]) -> Letter {
-  claim succeeds == can_be_sent(@orders + orders)
-  claim if succeeds { result.orders == @orders + orders }
+// Puts all the orders on a typed line in place of the one at `at`, or else changes nothing.
+pub fn Letter.rewrite(edit self, at: Size, typed: [u8]) {
+  require at < @orders.size
+
+  self = @spliced(at, at + 1, orders_in(script.ink(typed)))
+}
+
+// The letter with these orders in place of its own from `start` up to `end`. This is given only the
+// marks, so not even its refusal can depend on what was meant.
+fn Letter.spliced(self, start: Size, end: Size, orders: [Order]) -> Letter {
+  require start <= end <= @orders.size
+  spec wanted = @orders[..start] + orders + @orders[end..]
+  claim succeeds == can_be_sent(wanted)
+  claim if succeeds { result.orders == wanted }
   claim if fails :too_many_vowels(needed, left) {
     needed == vowels_on(orders) and left == 3 - vowels_on(@orders) and 0 <= left < needed
   }
 
-  var longer = copy self
+  var changed = copy self
+  changed.orders.remove_range(start, end)
   for at, order in orders {
-    invariant longer.orders == @orders + orders[..at]
+    invariant changed.orders == @orders[..start] + orders[..at] + @orders[end..]
 
     prove orders == orders[..at] + [order] + orders[at + 1..]
     prove vowels_on(orders) >= vowels_on(orders[..at]) + script.vowels_in(grammar.page_of(order))
     prove things_on(orders) >= things_on(orders[..at]) + order.things.size
 
-    // The first order that can't be added gives the reason, but the numbers are the whole line's.
-    if longer.orders.size == max_orders { fail Refusal.too_many_orders }
-    if order.things.size > max_things - longer.things_named() { fail Refusal.too_many_things }
-    if script.count_vowels(order.text()) > longer.vowels_left() {
+    // The first order that can't be added gives the reason, but the numbers are the whole line's,
+    // and those of the letter as it stands, with nothing struck out.
+    if changed.orders.size == max_orders { fail Refusal.too_many_orders }
+    if order.things.size > max_things - changed.things_named() { fail Refusal.too_many_things }
+    if script.count_vowels(order.text()) > changed.vowels_left() {
       fail Refusal.too_many_vowels(vowels_spent_by(orders), @vowels_left())
     }
 
     if grammar.readings(order).is_empty() { fail Refusal.unreadable(order) }
 
-    longer.orders.push(order)
+    changed.orders.insert(start + at, order)
   }
 
-  longer
+  changed
 }
 
 // The line's orders follow the earlier ones if there's room and he can read them. Otherwise

@@ -115,6 +115,37 @@ test "a letter names six things, and a list is struck out whole" {
   expect letter == Letter()
 }
 
+test "an order is rewritten in its place, as one order, several or none" {
+  (line, in_its_place) = each(
+    ("sOw corn", "sow crn|"),
+    ("sow corn and leeks. And shoo moles", "sw crn nd lks|and sh mls|"),
+    ("", ""),
+    (" a , .", ""),
+  )
+
+  var letter = written("mEnd the gate, sow beets, beans, milk the goat")
+  letter.rewrite(1, line)
+  expect letter.page().join("|") == "mend th gt|{in_its_place}mlk th gt"
+}
+
+test "the old order's place, things and vowels are free for the new one, and no others are" {
+  full = written("mEnd the gate, sOw bEets, beans, corn, milk the goat, feed the pig")
+  var letter = copy full
+  expect letter.rewrite(1, "sow corn, sow leeks") fails :too_many_orders
+  expect letter.rewrite(1, "sow corn, leeks, onions, beets") fails :too_many_things
+  expect letter.rewrite(1, "sOw cOrn, lEeks") fails :too_many_vowels(3, 0)
+  expect letter == full
+
+  letter.rewrite(1, "sow cOrn, lEeks, onions")
+  expect letter.page() == ["mend th gt", "sw corn, leks, nns", "mlk th gt", "fd th pg"]
+}
+
+test "a rewritten order never joins the one above it" {
+  var letter = written("sow beets, milk the goat")
+  expect letter.rewrite(1, each("beans", ", beans", "and the beans")) fails :unreadable(_)
+  expect letter == written("sow beets, milk the goat")
+}
+
 test "a letter takes and refuses the same lines as the model" (seed: Int) {
   var letter = Letter(), page = List<Text>(), rng = random.new(seed)
   for _ in 0..12 {
