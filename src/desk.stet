@@ -20,7 +20,7 @@ pub fn Desk.greeting(self) -> Text {
   "{pages.introduction}\n\n{@news()}\n\n{pages.outlook(@game)}"
 }
 
-type Command = quit | help | look_up | farm | clerk | second | show_draft | undo | send
+type Command = quit | help | look_up | farm | clerk | second | show_draft | undo | change | send
 
 // Any line that isn't a command is meant for the letter.
 fn command_in(typed: [u8]) -> Command? {
@@ -34,9 +34,22 @@ fn command_in(typed: [u8]) -> Command? {
     ["second"] => :second
     [] => :show_draft
     ["undo"] => :undo
+    ["change", ..] => :change
     ["send"] => :send
     else => none
   }
+}
+
+// Where the order is in the draft, and what to write there, with its capitals as they were typed.
+type Change { at: Size, line: [u8] }
+
+// Reads what follows the word `change`. It's none unless that names one of the draft's orders.
+fn change_in(typed: [u8], order_count: Size) -> Change? {
+  words = typed.words_n(3)
+  [digit] = try words.get(1) else return none
+  number = try digit.to_digit(10)
+  if not 1 <= number <= order_count { return none }
+  Change { at: number - 1, line: words.get(2) else [] }
 }
 
 pub fn Desk.answer(edit self, typed: [u8]) -> Text {
@@ -52,7 +65,7 @@ pub fn Desk.answer(edit self, typed: [u8]) -> Text {
     letter.is_written(@draft, old @draft, typed)
   }
 
-  claim if command is not none | :undo | :send { @draft.orders == old @draft.orders }
+  claim if command is not none | :undo | :change | :send { @draft.orders == old @draft.orders }
   claim if command == :undo and not old @game.is_over {
     @draft.orders == (old @draft.orders)[..max(old @draft.orders.size - 1, 0)]
   }
@@ -77,6 +90,11 @@ pub fn Desk.answer(edit self, typed: [u8]) -> Text {
     :show_draft => pages.draft(@draft)
     :undo => {
       if @draft.strike() is none { return "There's nothing to strike out." }
+      pages.draft(@draft)
+    }
+    :change => {
+      change = change_in(typed, @draft.orders.size) else return pages.which_order
+      @draft.rewrite(change.at, change.line) catch refusal { return pages.refusal(refusal) }
       pages.draft(@draft)
     }
     :send => @send()

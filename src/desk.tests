@@ -292,6 +292,153 @@ test "each thing in a list is paid for in turn, until the purse is empty" {
   ]
 }
 
+// The draft, as it's shown with these orders and with so much left.
+fn draft_of(orders: [Str], left: Str) -> Text {
+  var page = ""
+  for at, order in orders { page.add("  {at + 1}. {order}\n") }
+  "{page}{left} left. Type send to post the letter."
+}
+
+test "vowels can be put into orders that are already written" {
+  answers = answers_to([
+    "mend the gate, mend the nets, sow beets, beans and corn",
+    "change 1 mEnd the gate",
+    "change 2 mEnd the nets",
+    "send",
+    "second",
+  ])
+  expect answers[1..3] == [
+    draft_of(["mend th gt", "mnd th nts", "sw bts, bns nd crn"], "1 order and 2 vowels"),
+    draft_of(["mend th gt", "mend th nts", "sw bts, bns nd crn"], "1 order and 1 vowel"),
+  ]
+
+  expect answers[3].contains("=== April, in spring. Purse 17s")
+  expect answers[4] == """
+      mend th gt          best:    mend the gate               5 = sense 3 + mind 2, 1 spelled out
+                          second:  mend the goat               2 = season 2, 1 spelled out
+      mend th nts         best:    mend the nets               7 = sense 3 + season 2 + mind 2, 1 spelled out
+                          second:  mend the aunts              6 = mind 6, 1 spelled out
+      sw bts, bns nd crn  best:    sow beets, beans and corn   11 = sense 9 + season 2
+                          second:  sow beets, beans and crane  10 = sense 6 + season 4
+    """
+}
+
+test "a full letter can be changed" {
+  answers = answers_to([
+    "mEnd the gAte, mEnd the nets, sow corn, milk the goat",
+    "change 1 mEnd the gate",
+    "change 4 milk the gOat",
+    "change 2 mEnd the net",
+    "send",
+  ])
+  expect answers[1..4] == [
+    draft_of(["mend th gt", "mend th nts", "sw crn", "mlk th gt"], "0 orders and 1 vowel"),
+    draft_of(["mend th gt", "mend th nts", "sw crn", "mlk th got"], "0 orders and 0 vowels"),
+    draft_of(["mend th gt", "mend th nt", "sw crn", "mlk th got"], "0 orders and 0 vowels"),
+  ]
+
+  expect answers[4].contains("=== April, in spring. Purse 21s")
+}
+
+test "a change may hold a list or several orders, and undo still strikes out the last" {
+  answers = answers_to([
+    "sow beets, beans, corn, leeks and onions; milk the goat",
+    "change 1 sow corn, beans and leeks, beets and onions",
+    "change 1 mEnd the gate and the nets, and sow leeks. sow corn",
+    "undo",
+    "send",
+    "farm",
+  ])
+  expect answers[1..4] == [
+    draft_of(["sw crn, bns nd lks, bts nd nns", "mlk th gt"], "0 orders and 3 vowels"),
+    draft_of(["mend th gt nd th nts", "nd sw lks", "sw crn", "mlk th gt"], "0 orders and 2 vowels"),
+    draft_of(["mend th gt nd th nts", "nd sw lks", "sw crn"], "1 order and 2 vowels"),
+  ]
+
+  expect answers[5].contains("Purse: 18s.")
+  expect answers[5].contains("Crops: leeks (growing), corn (growing).")
+}
+
+test "a change with no order only strikes out, and the command's capitals cost nothing" {
+  answers = answers_to([
+    "mEnd the gate. mEnd the nets. sow corn. milk the gOat",
+    "change 2",
+    "CHANGE  1   And sow beets",
+    "Change 3 .",
+    "change 1",
+    " change\t1 ",
+    "send",
+  ])
+  expect answers[1..6] == [
+    draft_of(["mend th gt", "sw crn", "mlk th got"], "1 order and 1 vowel"),
+    draft_of(["and sw bts", "sw crn", "mlk th got"], "1 order and 1 vowel"),
+    draft_of(["and sw bts", "sw crn"], "2 orders and 2 vowels"),
+    draft_of(["sw crn"], "3 orders and 3 vowels"),
+    draft_of([], "4 orders and 3 vowels"),
+  ]
+
+  expect answers[6].starts_with("Hobb holds your blank page up to the light.")
+}
+
+const say_which: Text = "Say which order to change, as in \"change 1 mEnd the gate\"."
+
+test "a change has to name one of the draft's orders, by its digit alone" {
+  line = each(
+    "change",
+    "change 3 sow beets",
+    "change 0 sow beets",
+    "change two sow beets",
+    "change 2. sow beets",
+    "change mend the nets",
+    "change 01 sow beets",
+    "change +1",
+    "change 1a sow beets",
+    "change a 1",
+    "change 12",
+  )
+
+  expect answers_to(["mEnd the gate, sow corn", line, ""])[1..]
+    == [say_which, draft_of(["mend th gt", "sw crn"], "2 orders and 2 vowels")]
+}
+
+test "there's nothing to change in a blank letter, or in one that's been sent" {
+  expect after(["change 1 milk the goat"]) == say_which
+  expect after(["mEnd the gate, sow corn", "send", "change 1 mEnd the nets"]) == say_which
+}
+
+test "a change is refused like any line, with the numbers of the letter that it leaves alone" {
+  no_order = "an order is a verb and a thing, as in \"mend the boat, sow beets\""
+  (line, why) = each(
+    ("CHANGE 1 mEnd thE gAte", "that takes 3 capital vowels, and you have 1 left"),
+    ("change 1 sOw cOrn. sOw zEbras", "that takes 4 capital vowels, and you have 1 left"),
+    ("change 1 sow corn, sow leeks, sow beans", "a letter holds only 4 orders"),
+    ("change 1 sow corn, leeks, beans, onions", "a letter names only 6 things"),
+    ("change 1 milk the zebra", "Hobb knows no thing like \"zbr\". Type words for a list"),
+    ("change 3 and corn", no_order),
+    ("change 3 send", no_order),
+  )
+
+  answers = answers_to(["mEnd the gate, sOw beets, beans, milk the goat", line, ""])
+  expect answers[1..] == ["Not written: {why}.", answers[0]]
+}
+
+test "February's letter can be changed, and after it a change is answered like undo" {
+  var session = Desk(7)
+  for _ in 0..11 { _ = session.answer("send") }
+  expect session.say(["milk the goat", "change 1 milk the gOat"])
+    == draft_of(["mlk th got"], "3 orders and 2 vowels")
+  expect session.say(["send", each("undo", "change 1 milk the goat", "change")])
+    == "The year is over. Type second, clerk or quit."
+}
+
+test "help tells of change, just under undo" {
+  expect after(["help"]).contains("""
+      undo      strike out the last order
+      change    rewrite one order, as in "change 2 mEnd the nets"
+      words     list
+    """)
+}
+
 test "Hobb shows his second-best reading, and why it lost" {
   // This year opens with the gate off its hinges.
   expect after(["milk the goat, milk the gOat", "send", "second"]) == """
@@ -601,8 +748,9 @@ test "what's looked up, refused or struck out never reaches Hobb" {
 }
 
 test "no way to spell an order is taken for a command" {
-  // Only one command has more than a word, so only it could be an order with other small vowels.
-  expect not Verb.all.any(verb => script.fits(script.ink("words"), verb.name))
+  // Only these have more than a word, so only they could be an order with other small vowels.
+  command = each("words", "change")
+  expect not Verb.all.any(verb => script.fits(script.ink(command), verb.name))
   for verb in Verb.all {
     for name in model.names { expect command_in("{verb.name} {name.noun}") is none }
   }

@@ -34,6 +34,7 @@ pub const help: Text = """
 
     send      post the letter, and let a month go by
     undo      strike out the last order
+    change    rewrite one order, as in "change 2 mEnd the nets"
     words     list Hobb's words; "words boat" shows what looks like a boat
     farm      see the purse, the crops, the jobs and what's on Hobb's mind
     second    see Hobb's second-best reading of your last letter, and why it lost
@@ -114,6 +115,8 @@ pub fn draft(unsent: Letter) -> Text {
   vowels = unsent.vowels_left().with_noun("vowel", "vowels")
   "{page}{orders} and {vowels} left. Type send to post the letter."
 }
+
+pub const which_order: Text = "Say which order to change, as in \"change 1 mEnd the gate\"."
 
 pub fn refusal(reason: Refusal) -> Text {
   why = match reason {
