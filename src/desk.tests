@@ -112,21 +112,28 @@ test "any refusal is for the model's reason, has true numbers and costs nothing"
     }
 
     expect session == before
-    match fault {
-      :no_room => expect answer == "Not written: a letter holds only 4 orders."
-      :no_things => expect answer == "Not written: a letter names only 6 things."
-      :repeated => expect answer == "Not written: an order can't name the same thing twice."
-      :no_vowels => {
-        needed = line.bytes.count(key => "AEIOU".has(key))
-        vowels = if needed == 1 { "1 capital vowel" } else { "{needed} capital vowels" }
-        left = 3 - model.count_vowels(page.join(" "))
-        expect answer == "Not written: that takes {vowels}, and you have {left} left."
-        expect session.answer("").contains(" and {left} vowel")
-      }
-      :no_reading => expect ["Hobb knows no ", "before \"", "an order is a verb and a thing"].any(
-        why => answer.starts_with("Not written: {why}")
-      )
+    expect_refusal(answer, fault, line, page)
+    if fault == :no_vowels {
+      expect session.answer("").contains(" and {3 - model.count_vowels(page.join(" "))} vowel")
     }
+  }
+}
+
+// The answer gives this reason, and its numbers are those of the line and of the page as it stands.
+fn expect_refusal(answer: Str, fault: model.Fault, line: Str, page: [Text]) {
+  match fault {
+    :no_room => expect answer == "Not written: a letter holds only 4 orders."
+    :no_things => expect answer == "Not written: a letter names only 6 things."
+    :repeated => expect answer == "Not written: an order can't name the same thing twice."
+    :no_vowels => {
+      needed = line.bytes.count(key => "AEIOU".has(key))
+      vowels = if needed == 1 { "1 capital vowel" } else { "{needed} capital vowels" }
+      left = 3 - model.count_vowels(page.join(" "))
+      expect answer == "Not written: that takes {vowels}, and you have {left} left."
+    }
+    :no_reading => expect ["Hobb knows no ", "before \"", "an order is a verb and a thing"].any(
+      why => answer.starts_with("Not written: {why}")
+    )
   }
 }
 
@@ -629,6 +636,14 @@ test "no line upsets the desk, or reaches the screen unescaped" (line: List<u8>)
   expect not session.answer(line).is_empty()
 }
 
+test "any bytes after a change's number are taken as they would be on a line" (line: List<u8>) {
+  var changed = Desk(1), written = Desk(1)
+  _ = changed.answer("sow beets")
+
+  // The stop keeps the line from being a command.
+  expect changed.answer(concat(["change 1 ", line])) == written.answer(concat([". ", line]))
+}
+
 test "the clerk restores Hobb's vowels, on request or always" {
   expect after(["milk the gOat", "send"])
     .contains("\n  mlkd th gt, nd sld wht sh dd nt kck vr. (+2s)\n")
@@ -810,6 +825,46 @@ test "all year, the printed readings and scores are the model's" (seed: Int) {
     expect unpadded(session.answer("send").cut_text("\n\n").0) == first_page
     if rng.below(2) == 0 { _ = session.say(["milk the gOat", "second", "undo"]) }
     expect unpadded(session.answer("second")) == second_page
+  }
+}
+
+// Types a change of any number, checks it against the model, and keeps the model's page up to date.
+fn Desk.try_a_change(edit self, edit page: List<Text>, edit rng: random.Rng) {
+  number = rng.below(6)
+  line = if rng.below(8) == 0 { "" } else { model.draw_line(edit rng) }
+  command = ["change ", "CHANGE  ", " chAnge\t"][rng.below(3)]
+  before = self
+  answer = @answer("{command}{number} {line}")
+  if not 1 <= number <= page.size {
+    expect answer == say_which and self == before
+    return
+  }
+
+  (above, below) = (copy page[..number - 1], copy page[number..])
+  if model.first_fault(above + below + model.orders_on(line)) is some(fault) {
+    expect self == before
+    expect_refusal(answer, fault, line, page)
+  } else {
+    page = above + model.orders_on(line) + below
+    expect answer == @answer("")
+  }
+
+  expect @draft.orders.map(order => order.text()) == page
+}
+
+test "all year, changes are the model's, and a changed letter is like one written so" (seed: Int) {
+  var fickle = Desk(seed), steady = Desk(seed), rng = random.new(seed)
+  for _ in 0..12 {
+    var page = fickle.fill_letter(edit rng)
+    for _ in 0..6 { fickle.try_a_change(edit page, edit rng) }
+
+    // In capitals, the marks reach the page just as they are.
+    for marks in page { _ = steady.answer(marks.upper_ascii()) }
+    for command in ["", "send", "second", "farm"] {
+      expect fickle.answer(command) == steady.answer(command)
+    }
+
+    expect fickle == steady
   }
 }
 

@@ -44,3 +44,16 @@ expect_text out '4 orders and 3 vowels left.'
 } | "$PROGRAM" --seed 7 > out
 expect_text out 'Not written: a letter names only 6 things.'
 expect_text out 'best:    sew boat, ball, crane, hearse, mole, ship  16 = sense 12 + season 4'
+
+# A huge change is refused, and the order that it named stays.
+{
+  printf 'sOw corn\nchange 1 '
+  yes 'mIlk gOAt,' | head -n 1000000 | tr -d '\n'
+  printf '\nchange '
+  head -c 10000000 /dev/zero | tr '\0' '1'
+  printf '\nmilk the goat\nchange 2 feed the pIg\n'
+} | "$PROGRAM" > out
+expect_text out 'that takes 3,000,000 capital vowels, and you have 2 left.'
+expect_text out 'Say which order to change'
+[ "$(grep -c '^  1\. sow crn$' out)" = 3 ]
+expect_text out '2. fd th pig'
