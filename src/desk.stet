@@ -70,6 +70,15 @@ pub fn Desk.answer(edit self, typed: [u8]) -> Text {
     @draft.orders == (old @draft.orders)[..max(old @draft.orders.size - 1, 0)]
   }
 
+  claim if command == :change {
+    identical(self, Desk { ..old self, draft: @draft })
+      and match change_in(typed, old @draft.orders.size) {
+        _ if @game.is_over => identical(@draft, old @draft)
+        some(change) => letter.is_rewritten(@draft, old @draft, change.at, change.line)
+        none => identical(@draft, old @draft) and result == pages.which_order
+      }
+  }
+
   claim if command == :send and not old @game.is_over {
     game.is_read_by(@game.report.readings, old @game.steward, old @draft)
       and result.starts_with(pages.readings(@game.report.readings))
@@ -106,7 +115,8 @@ pub fn Desk.answer(edit self, typed: [u8]) -> Text {
 }
 
 // Two lines that leave the same marks get the same answer, even if it's a refusal, and leave the
-// same desk, so nothing later in the year can tell them apart. This is only here to be proved.
+// same desk, so nothing later in the year can tell them apart. So do two changes of the same order.
+// This is only here to be proved.
 pub fn meaning_leaves_no_trace(start: Desk, one: [u8], other: [u8]) -> ProofOnly<Bool> {
   claim result
 
@@ -114,8 +124,15 @@ pub fn meaning_leaves_no_trace(start: Desk, one: [u8], other: [u8]) -> ProofOnly
   my_answer = mine.answer(one)
   your_answer = yours.answer(other)
   are_orders = command_in(one) is none and command_in(other) is none
+  spec are_like_changes = command_in(one) == :change
+    and command_in(other) == :change
+    and change_in(one, start.draft.orders.size) is some(my_change)
+    and change_in(other, start.draft.orders.size) is some(your_change)
+    and my_change.at == your_change.at
+    and script.marks_of(my_change.line) == script.marks_of(your_change.line)
+
   proof_only(
-    if are_orders and script.marks_of(one) == script.marks_of(other) {
+    if (are_orders and script.marks_of(one) == script.marks_of(other)) or are_like_changes {
       my_answer == your_answer and identical(mine, yours)
     }
   )

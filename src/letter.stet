@@ -73,7 +73,24 @@ pub fn Letter.write(edit self, typed: [u8]) {
 // Puts all the orders on a typed line in place of the one at `at`, or else changes nothing.
 pub fn Letter.rewrite(edit self, at: Size, typed: [u8]) {
   require at < @orders.size
+  spec above = (old @orders)[..at]
+  spec below = (old @orders)[at + 1..]
+  claim succeeds == can_be_sent(above + orders_in(script.ink(typed)) + below)
+  claim is_rewritten(self, old self, at, typed)
+  claim if fails { identical(self, old self) }
 
+  // Whatever is typed, the other orders keep their marks and their sequence.
+  claim @orders.size >= above.size + below.size
+    and @orders[..above.size] == above
+    and @orders[@orders.size - below.size..] == below
+
+  // A refusal's numbers are true of the line, and of the letter with its old order still in it.
+  claim if fails :too_many_vowels(needed, left) {
+    needed == capital_vowels_in(typed) and left == 3 - vowels_on(@orders) and 0 <= left < needed
+  }
+
+  proof vowels_are_among_letters(orders_in(script.ink(typed)))
+  proof only_capital_vowels_arrive(typed)
   self = @spliced(at, at + 1, orders_in(script.ink(typed)))
 }
 
@@ -88,6 +105,11 @@ fn Letter.spliced(self, start: Size, end: Size, orders: [Order]) -> Letter {
     needed == vowels_on(orders) and left == 3 - vowels_on(@orders) and 0 <= left < needed
   }
 
+  // Striking orders out can only free vowels, so a line that's short without them is short with
+  // them.
+  prove @orders == @orders[..start] + @orders[start..end] + @orders[end..]
+  prove vowels_on(@orders) >= vowels_on(@orders[..start]) + vowels_on(@orders[end..])
+
   var changed = copy self
   changed.orders.remove_range(start, end)
   for at, order in orders {
@@ -95,6 +117,8 @@ fn Letter.spliced(self, start: Size, end: Size, orders: [Order]) -> Letter {
 
     prove orders == orders[..at] + [order] + orders[at + 1..]
     prove vowels_on(orders) >= vowels_on(orders[..at]) + script.vowels_in(grammar.page_of(order))
+    prove vowels_on(changed.orders)
+      == vowels_on(@orders[..start]) + vowels_on(orders[..at]) + vowels_on(@orders[end..])
     prove things_on(orders) >= things_on(orders[..at]) + order.things.size
 
     // The first order that can't be added gives the reason, but the numbers are the whole line's,
@@ -118,6 +142,41 @@ fn Letter.spliced(self, start: Size, end: Size, orders: [Order]) -> Letter {
 pub spec fn is_written(now: Letter, earlier: Letter, typed: [u8]) -> Bool {
   wanted = earlier.orders + orders_in(script.ink(typed))
   now.orders == if can_be_sent(wanted) { wanted } else { earlier.orders }
+}
+
+// The line's orders stand where the one at `at` did, if there's room without it and he can read
+// them. Otherwise nothing has changed.
+pub spec fn is_rewritten(now: Letter, earlier: Letter, at: Int, typed: [u8]) -> Bool {
+  if not 0 <= at < earlier.orders.size { return false }
+  wanted = earlier.orders[..at] + orders_in(script.ink(typed)) + earlier.orders[at + 1..]
+  now.orders == if can_be_sent(wanted) { wanted } else { earlier.orders }
+}
+
+// If a line is changed to `better`, that could have been written there from the start, and the
+// letter would be the very same. This is only here to be proved.
+pub fn change_leaves_no_trace(
+  start: Letter,
+  first_try: [u8],
+  better: [u8],
+  later: [u8],
+) -> ProofOnly<Bool> {
+  claim if succeeds { result }
+
+  var changed = start, direct = start
+  changed.write(first_try)
+  if changed.orders.size != start.orders.size + 1 { return proof_only(true) }
+  changed.write(later)
+  spec below = orders_in(script.ink(later))
+  prove changed.orders[..start.orders.size] == start.orders
+  prove changed.orders[start.orders.size + 1..] == below
+  changed.rewrite(start.orders.size, better)
+
+  spec above = start.orders + orders_in(script.ink(better))
+  prove changed.orders == above + below
+  proof start_can_be_sent(above, below)
+  direct.write(better) catch _ { return proof_only(false) }
+  direct.write(later) catch _ { return proof_only(false) }
+  proof_only(identical(changed, direct))
 }
 
 spec fn can_be_sent(orders: [Order]) -> Bool {

@@ -1,4 +1,4 @@
-// Why a line's orders hold just its capital vowels.
+// Why a line's orders hold just its capital vowels, and why a good letter's start is one too.
 part of letter
 
 proof fn only_capital_vowels_arrive(typed: [u8]) {
@@ -46,4 +46,9 @@ proof fn joining_keeps_vowels(words: [Text]) {
   claim script.vowels_in(words.join(" ")) == script.vowels_in(words.flat_map(word => letters(word)))
 
   if words.size > 0 { joining_keeps_vowels(words[..words.size - 1]) }
+}
+
+proof fn start_can_be_sent(above: [Order], below: [Order]) {
+  require can_be_sent(above + below)
+  claim can_be_sent(above)
 }
