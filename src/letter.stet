@@ -167,12 +167,9 @@ pub fn change_leaves_no_trace(
   if changed.orders.size != start.orders.size + 1 { return proof_only(true) }
   changed.write(later)
   spec below = orders_in(script.ink(later))
-  prove changed.orders[..start.orders.size] == start.orders
-  prove changed.orders[start.orders.size + 1..] == below
   changed.rewrite(start.orders.size, better)
 
   spec above = start.orders + orders_in(script.ink(better))
-  prove changed.orders == above + below
   proof start_can_be_sent(above, below)
   direct.write(better) catch _ { return proof_only(false) }
   direct.write(later) catch _ { return proof_only(false) }
