@@ -105,8 +105,7 @@ fn Letter.spliced(self, start: Size, end: Size, orders: [Order]) -> Letter {
     needed == vowels_on(orders) and left == 3 - vowels_on(@orders) and 0 <= left < needed
   }
 
-  // Striking orders out can only free vowels, so a line that's short without them is short with
-  // them.
+  // Striking orders out can only free vowels, so a refused line needs more than were left before.
   prove @orders == @orders[..start] + @orders[start..end] + @orders[end..]
   prove vowels_on(@orders) >= vowels_on(@orders[..start]) + vowels_on(@orders[end..])
 
