@@ -438,6 +438,36 @@ test "February's letter can be changed, and after it a change is answered like u
     == "The year is over. Type second, clerk or quit."
 }
 
+const undo_alone: Text =
+  "Type undo alone to strike out the last order, or \"change 1\" for order 1."
+
+test "undo with more words neither writes an order nor strikes one out" {
+  answers = answers_to([
+    "undo sow corn",
+    "sow corn",
+    "undo sow corn",
+    "UNDO  milk the gOat",
+    "undo 1",
+    "",
+    "and milk the goat",
+    "undo",
+    "send",
+  ])
+  corn = draft_of(["sw crn"], "3 orders and 3 vowels")
+  expect answers[..8] == [
+    undo_alone,
+    corn,
+    undo_alone,
+    undo_alone,
+    undo_alone,
+    corn,
+    draft_of(["sw crn", "nd mlk th gt"], "2 orders and 3 vowels"),
+    corn,
+  ]
+
+  expect answers[8].starts_with("Hobb reads:\n  sw crn  ->  sow corn\n\n")
+}
+
 test "help tells of change, just under undo" {
   expect after(["help"]).contains("""
       undo      strike out the last order
