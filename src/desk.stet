@@ -40,6 +40,9 @@ fn command_in(typed: [u8]) -> Command? {
   }
 }
 
+// The line's words in lower case, for claims that don't take `command_in` on trust.
+spec fn words_of(typed: [u8]) -> [[u8]] { typed.utf8_lossy().lower_ascii().word_list() }
+
 // Where the order is in the draft, and what to write there, with its capitals as they were typed.
 type Change { at: Size, line: [u8] }
 
@@ -68,6 +71,12 @@ pub fn Desk.answer(edit self, typed: [u8]) -> Text {
   claim if command is not none | :undo | :change | :send { @draft.orders == old @draft.orders }
   claim if command == :undo and not old @game.is_over {
     @draft.orders == (old @draft.orders)[..max(old @draft.orders.size - 1, 0)]
+  }
+
+  // Whatever follows it, a line that begins with `undo` can only take orders off the letter's end.
+  claim if words_of(typed).first() == "undo" {
+    @draft.orders.size <= old @draft.orders.size
+      and @draft.orders == (old @draft.orders)[..@draft.orders.size]
   }
 
   claim if command == :change {

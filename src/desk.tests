@@ -801,6 +801,33 @@ test "no way to spell an order is taken for a command" {
   }
 }
 
+// The words, with each letter in either case.
+fn in_any_case(words: Str, edit rng: random.Rng) -> Text {
+  words.bytes.map(key => if rng.below(2) == 0 { key.upper_ascii() } else { key }).utf8_lossy()
+}
+
+test "no line that begins with a command in help, other than change, adds to the letter" (
+  seed: Int,
+) {
+  rows = after(["help"]).split_text("\n\n")[1].lines().map(row => copy row.words().list()[0])
+  expect rows.has("undo")
+
+  var start = Desk(seed), rng = random.new(seed)
+  if rng.below(2) == 0 { _ = start.answer(model.draw_sentence(edit rng)) }
+  for command in rows.filter(command => command != "change") {
+    for gap in [" ", " \t", ", ", ".", " and ", "\u{a0}"] {
+      // The last two margins look like spaces, as a pasted line's may.
+      for margin in ["", "\t ", "\u{a0} ", "\u{200b} "] {
+        // A capital vowel would keep most commands from looking like any other word.
+        word = if rng.below(2) == 0 { copy command } else { in_any_case(command, edit rng) }
+        var session = copy start
+        _ = session.answer("{margin}{word}{gap}{model.draw_sentence(edit rng)}")
+        expect session.draft == start.draft and session.game == start.game
+      }
+    }
+  }
+}
+
 // A page's lines, without the spaces that line up its columns.
 fn unpadded(page: Str) -> List<Text> { page.lines().map(line => line.words().list().join(" ")) }
 
