@@ -20,12 +20,24 @@ pub fn Desk.greeting(self) -> Text {
   "{pages.introduction}\n\n{@news()}\n\n{pages.outlook(@game)}"
 }
 
-type Command = quit | help | look_up | farm | clerk | second | show_draft | undo | change | send
+type Command =
+  | quit
+  | help
+  | look_up
+  | farm
+  | clerk
+  | second
+  | show_draft
+  | undo
+  | undo_with_more
+  | change
+  | send
 
 // Any line that isn't a command is meant for the letter.
 fn command_in(typed: [u8]) -> Command? {
   line = typed.utf8_lossy().lower_ascii()
-  match line.words().list() {
+  words = line.words().list()
+  match words {
     ["quit"] => :quit
     ["help"] | ["?"] => :help
     ["words", ..] => :look_up
@@ -36,6 +48,8 @@ fn command_in(typed: [u8]) -> Command? {
     ["undo"] => :undo
     ["change", ..] => :change
     ["send"] => :send
+    // On the page, "undo" would be an "and", and could begin an order even after an unseen word.
+    _ if words.first_where(word => not word.is_blank()) == "undo" => :undo_with_more
     else => none
   }
 }
@@ -79,6 +93,10 @@ pub fn Desk.answer(edit self, typed: [u8]) -> Text {
       and @draft.orders == (old @draft.orders)[..@draft.orders.size]
   }
 
+  claim if words_of(typed).first() == "undo" and words_of(typed).size > 1 {
+    identical(self, old self)
+  }
+
   claim if command == :change {
     identical(self, Desk { ..old self, draft: @draft })
       and match change_in(typed, old @draft.orders.size) {
@@ -110,6 +128,7 @@ pub fn Desk.answer(edit self, typed: [u8]) -> Text {
       if @draft.strike() is none { return "There's nothing to strike out." }
       pages.draft(@draft)
     }
+    :undo_with_more => pages.undo_alone
     :change => {
       change = change_in(typed, @draft.orders.size) else return pages.which_order
       @draft.rewrite(change.at, change.line) catch refusal { return pages.refusal(refusal) }

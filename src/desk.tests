@@ -434,7 +434,7 @@ test "February's letter can be changed, and after it a change is answered like u
   for _ in 0..11 { _ = session.answer("send") }
   expect session.say(["milk the goat", "change 1 milk the gOat"])
     == draft_of(["mlk th got"], "3 orders and 2 vowels")
-  expect session.say(["send", each("undo", "change 1 milk the goat", "change")])
+  expect session.say(["send", each("undo", "undo sow corn", "change 1 milk the goat", "change")])
     == "The year is over. Type second, clerk or quit."
 }
 
@@ -749,7 +749,8 @@ fn with_other_meaning(line: Str, edit rng: random.Rng) -> List<u8> {
     other.push(if rng.below(2) == 0 { letter.upper_ascii() } else { letter })
   }
 
-  other
+  // An "and" that begins the line may have become the command `undo`. A stop keeps it an order.
+  if command_in(other) is none { other } else { concat([". ", other]) }
 }
 
 test "what was meant leaves no trace in a year of full letters, capitals, refusals and undo" (
@@ -792,12 +793,16 @@ test "what's looked up, refused or struck out never reaches Hobb" {
   expect frank.say(["mend the gate", "send"]) == discreet.say(["mnd th gt", "send"])
 }
 
-test "no way to spell an order is taken for a command" {
+test "no order is taken for a command, however its verb is spelled" {
   // Only these have more than a word, so only they could be an order with other small vowels.
-  command = each("words", "change")
+  command = each("words", "change", "undo")
   expect not Verb.all.any(verb => script.fits(script.ink(command), verb.name))
   for verb in Verb.all {
-    for name in model.names { expect command_in("{verb.name} {name.noun}") is none }
+    for name in model.names {
+      for opening in ["", "and "] {
+        expect command_in("{opening}{verb.name} {name.noun}") is none
+      }
+    }
   }
 }
 

@@ -116,6 +116,9 @@ pub fn draft(unsent: Letter) -> Text {
   "{page}{orders} and {vowels} left. Type send to post the letter."
 }
 
+pub const undo_alone: Text =
+  "Type undo alone to strike out the last order, or \"change 1\" for order 1."
+
 pub const which_order: Text = "Say which order to change, as in \"change 1 mEnd the gate\"."
 
 pub fn refusal(reason: Refusal) -> Text {
