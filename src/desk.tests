@@ -468,6 +468,34 @@ test "undo with more words neither writes an order nor strikes one out" {
   expect answers[8].starts_with("Hobb reads:\n  sw crn  ->  sow corn\n\n")
 }
 
+const is_blank: Text =
+  "Your letter is blank. Write an order, or type \"send blank\" to skip a month."
+
+const is_not_blank: Text = "Your letter isn't blank. Type send to post it."
+
+test "a blank page is posted by send blank, and not after a refusal or by a second send" {
+  answers = answers_to([
+    "mend the gate?",
+    "send",
+    "send",
+    "mEnd the gate, mEnd the nets",
+    "send blank",
+    "send",
+    "send",
+    "second",
+    "SEND  Blank",
+    "second",
+  ])
+  expect answers[1..3] == [is_blank, is_blank]
+  expect answers[4] == is_not_blank
+  expect answers[5].contains("=== April, in spring. Purse 20s")
+  expect answers[6] == is_blank
+  expect answers[7].starts_with("  mend th gt   best:    mend the gate ")
+  expect answers[8].starts_with("Hobb holds your blank page up to the light.\n\nHobb writes:")
+  expect answers[8].contains("=== May, in spring. Purse 20s")
+  expect answers[9] == "Hobb has no orders of yours in hand. Send him some first."
+}
+
 test "help tells of change, just under undo" {
   expect after(["help"]).contains("""
       undo      strike out the last order
