@@ -57,6 +57,10 @@ fn command_in(typed: [u8]) -> Command? {
 // The line's words in lower case, for claims that don't take `command_in` on trust.
 spec fn words_of(typed: [u8]) -> [[u8]] { typed.utf8_lossy().lower_ascii().word_list() }
 
+spec fn is_send_blank(words: [[u8]]) -> Bool {
+  words.size == 2 and words[0] == "send" and words[1] == "blank"
+}
+
 // Where the order is in the draft, and what to write there, with its capitals as they were typed.
 type Change { at: Size, line: [u8] }
 
@@ -74,6 +78,12 @@ pub fn Desk.answer(edit self, typed: [u8]) -> Text {
 
   // Only a letter that's sent can reach the steward.
   claim if command != :send { identical(@game, old @game) }
+
+  // No month goes by on a blank page unless the player has asked for just that.
+  claim if old @draft.orders.is_empty() and not is_send_blank(words_of(typed)) {
+    identical(@game, old @game)
+  }
+
   claim if command == :second {
     identical(self, old self) and result == pages.second_readings(@game.report.readings)
   }
