@@ -19,6 +19,7 @@
 13. Hobb reads and carries out a changed letter just as if I'd written it that way from the start.
 14. When I change an order, the orders that I didn't name keep their marks and their sequence.
 15. A line whose first word is `undo` never adds to my letter.
+16. No month goes by on a blank page unless I typed `send blank`.
 
 ## Other rules that a player would notice
 - An order is typed in plain English or in bare consonants, as the player likes. Small vowels fade, and CAPITAL ones are smuggled.
@@ -30,6 +31,7 @@
 - Where commas came before a list item, the page and the reading show one comma and a space.
 - A letter holds four orders and six things, and each part counts as a thing. The draft's "orders left" is how many more orders of one thing would fit. `undo` strikes out the draft's last order, with its whole list, whichever was changed last.
 - Any line whose first word is `undo`, in capitals or not, is a command. If more words follow, it changes nothing, and only tells how to use `undo` and `change`. Once the year is over, it gets the same answer as `undo` alone.
+- `send` posts only a draft that has an order, and `send blank`, in capitals or not, only one that has none. The wrong one changes nothing, and tells of the other. Once the year is over, both get the same answer as `undo`.
 - A command's words are split at spaces and tabs, and not at stops. So `undo, sow corn` is refused as a bad order. Later in a line, even after just a stop or `change 1`, "undo" reaches the page as `nd`, and is an "and".
 - `change 2 mEnd the nets` strikes out order 2, with its whole list, writes the rest of the line in its place, and shows the draft. The rest is written like any other line, and never joins the order above it. It may hold several orders or none, and the later orders move down or up.
 - The old order's place, things and vowels are free for the new ones, and all the other orders keep theirs. A change that's refused strikes out nothing.

@@ -32,6 +32,7 @@ type Command =
   | undo_with_more
   | change
   | send
+  | send_blank
 
 // Any line that isn't a command is meant for the letter.
 fn command_in(typed: [u8]) -> Command? {
@@ -48,6 +49,7 @@ fn command_in(typed: [u8]) -> Command? {
     ["undo"] => :undo
     ["change", ..] => :change
     ["send"] => :send
+    ["send", "blank"] => :send_blank
     // On the page, "undo" would be an "and", and could begin an order even after an unseen word.
     _ if words.first_where(word => not word.is_blank()) == "undo" => :undo_with_more
     else => none
@@ -75,9 +77,12 @@ fn change_in(typed: [u8], order_count: Size) -> Change? {
 
 pub fn Desk.answer(edit self, typed: [u8]) -> Text {
   spec command = command_in(typed)
+  spec is_posted = not old @game.is_over
+    and command == if old @draft.orders.is_empty() { :send_blank } else { :send }
 
   // Only a letter that's sent can reach the steward.
-  claim if command != :send { identical(@game, old @game) }
+  claim if not is_posted { identical(@game, old @game) }
+  claim if command is :send | :send_blank and not is_posted { identical(self, old self) }
 
   // No month goes by on a blank page unless the player has asked for just that.
   claim if old @draft.orders.is_empty() and not is_send_blank(words_of(typed)) {
@@ -116,7 +121,7 @@ pub fn Desk.answer(edit self, typed: [u8]) -> Text {
       }
   }
 
-  claim if command == :send and not old @game.is_over {
+  claim if is_posted {
     game.is_read_by(@game.report.readings, old @game.steward, old @draft)
       and result.starts_with(pages.readings(@game.report.readings))
       and @draft.orders.is_empty()
@@ -144,7 +149,8 @@ pub fn Desk.answer(edit self, typed: [u8]) -> Text {
       @draft.rewrite(change.at, change.line) catch refusal { return pages.refusal(refusal) }
       pages.draft(@draft)
     }
-    :send => @send()
+    :send => if @draft.orders.is_empty() { pages.letter_is_blank } else { @send() }
+    :send_blank => if @draft.orders.is_empty() { @send() } else { pages.letter_is_not_blank }
     none => {
       @draft.write(typed) catch refusal { return pages.refusal(refusal) }
       pages.draft(@draft)

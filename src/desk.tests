@@ -14,6 +14,11 @@ fn Desk.say(edit self, lines: [Str]) -> Text {
   answer
 }
 
+// The command that posts the draft as it stands.
+fn Desk.send_command(self) -> Text {
+  if @draft.orders.is_empty() { "send blank" } else { "send" }
+}
+
 fn after(lines: [Str]) -> Text {
   var session = Desk(1)
   session.say(lines)
@@ -374,7 +379,7 @@ test "a change with no order only strikes out, and the command's capitals cost n
     "Change 3 .",
     "change 1",
     " change\t1 ",
-    "send",
+    "send blank",
   ])
   expect answers[1..6] == [
     draft_of(["mend th gt", "sw crn", "mlk th got"], "1 order and 1 vowel"),
@@ -431,7 +436,7 @@ test "a change is refused like any line, with the numbers of the letter that it 
 
 test "February's letter can be changed, and after it a change is answered like undo" {
   var session = Desk(7)
-  for _ in 0..11 { _ = session.answer("send") }
+  for _ in 0..11 { _ = session.answer("send blank") }
   expect session.say(["milk the goat", "change 1 milk the gOat"])
     == draft_of(["mlk th got"], "3 orders and 2 vowels")
   expect session.say(["send", each("undo", "undo sow corn", "change 1 milk the goat", "change")])
@@ -496,6 +501,28 @@ test "a blank page is posted by send blank, and not after a refusal or by a seco
   expect answers[9] == "Hobb has no orders of yours in hand. Send him some first."
 }
 
+test "a letter is blank once its orders are struck out, and the wrong send changes nothing" {
+  var session = Desk(7)
+  _ = session.answer("mEnd the gate")
+  written = session
+  expect session.answer(each("send blank", " Send\tBLANK ")) == is_not_blank and session == written
+
+  _ = session.answer(each("undo", "change 1"))
+  expect session.answer(each("send", " SEND ")) == is_blank and session == Desk(7)
+}
+
+test "send with any other words is refused like a bad order" {
+  var session = Desk(7)
+  line = each("send blank page", "send blank.", "send blnk", "send corn", "blank")
+  expect session.answer(line).starts_with("Not written: ") and session == Desk(7)
+}
+
+test "help tells of send blank" {
+  expect after(["help"]).contains(
+    "\n  send      post the letter, and let a month go by (\"send blank\" if it's empty)\n"
+  )
+}
+
 test "help tells of change, just under undo" {
   expect after(["help"]).contains("""
       undo      strike out the last order
@@ -516,15 +543,15 @@ test "Hobb shows his second-best reading, and why it lost" {
 
 test "the work that the heading calls for scores 2 for its verb" {
   var session = Desk(7)
-  expect session.say(["send", "send", "send", "weed the corn, shear the sheep", "send", "second"])
-    == """
-        wd th crn   best:    weed the corn    7 = sense 3 + season 4
-                    second:  wed the crone    3 = sense 3
-        shr th shp  best:    shear the sheep  9 = sense 3 + season 2 + mind 4
-                    second:  shear the ship   8 = season 4 + mind 4
-      """
+  for _ in 0..3 { _ = session.answer("send blank") }
+  expect session.say(["weed the corn, shear the sheep", "send", "second"]) == """
+      wd th crn   best:    weed the corn    7 = sense 3 + season 4
+                  second:  wed the crone    3 = sense 3
+      shr th shp  best:    shear the sheep  9 = sense 3 + season 2 + mind 4
+                  second:  shear the ship   8 = season 4 + mind 4
+    """
 
-  expect session.say(["send", "send", "reap the corn", "send", "second"]) == """
+  expect session.say(["send blank", "send blank", "reap the corn", "send", "second"]) == """
       rp th crn  best:    reap the corn   5 = sense 3 + season 2
                  second:  reap the acorn  4 = season 4
     """
@@ -542,10 +569,11 @@ test "the year ends after twelve letters" {
   var session = Desk(1)
   for _ in 0..12 {
     expect not session.game.is_over
-    _ = session.say(["send"])
+    _ = session.say(["send blank"])
   }
 
-  expect session.say([each("send", "milk the goat")]).starts_with("The year is over.")
+  expect session.say([each("send", "send blank", "milk the goat")])
+    == "The year is over. Type second, clerk or quit."
 }
 
 // What follows Hobb's letter: the month ahead, or rent day.
@@ -582,7 +610,8 @@ test "February's heading warns of the new jobs, which can win or lose the farm" 
     ("bUy the bran, feed the nun", "Purse 164s, rent 150s ===\n  The farm is yours"),
   )
 
-  expect heading_of(session.say([last_letter, "send"])).starts_with("=== Rent day. {ending}")
+  _ = session.answer(last_letter)
+  expect heading_of(session.answer(session.send_command())).starts_with("=== Rent day. {ending}")
 }
 
 test "help says that February's new jobs have only one letter" {
@@ -607,7 +636,7 @@ test "help tells of lists, and of how they score" {
 
 test "February's warning follows the clerk, and isn't repeated over the draft" {
   var session = Desk(4, has_clerk: true), page = ""
-  for _ in 0..11 { page = session.answer("send") }
+  for _ in 0..11 { page = session.answer("send blank") }
   expect page.ends_with("""
       P.S. I am sure the barn has moved a little to the left.
 
@@ -616,7 +645,7 @@ test "February's warning follows the clerk, and isn't repeated over the draft" {
     Time to sell the harvest, before the rent falls due. Your orders?
     """)
 
-  for line in ["farm", "milk the gOat", "", "undo", "send", "send"] {
+  for line in ["farm", "milk the gOat", "", "undo", "send", "send blank", "send"] {
     expect not session.answer(line).contains("last letter")
   }
 
@@ -647,7 +676,7 @@ test "in any year, a job costs 3s just when help says that it will" (seed: Int) 
     }
 
     before = session.game.farm.purse
-    _ = session.answer("send")
+    _ = session.answer(session.send_command())
 
     // What his readings earned or cost is their own affair. Any other loss has to be a job's.
     Report { readings, outcomes, .. } = session.game.report
@@ -792,7 +821,7 @@ test "what was meant leaves no trace in a year of full letters, capitals, refusa
       if rng.below(4) == 0 { expect first.answer("undo") == second.answer("undo") }
     }
 
-    for command in ["", "send", "second", "farm", "clerk"] {
+    for command in ["", first.send_command(), "second", "farm", "clerk"] {
       expect first.answer(command) == second.answer(command)
     }
 
@@ -823,7 +852,7 @@ test "what's looked up, refused or struck out never reaches Hobb" {
 
 test "no order is taken for a command, however its verb is spelled" {
   // Only these have more than a word, so only they could be an order with other small vowels.
-  command = each("words", "change", "undo")
+  command = each("words", "change", "undo", "send")
   expect not Verb.all.any(verb => script.fits(script.ink(command), verb.name))
   for verb in Verb.all {
     for name in model.names {
@@ -950,7 +979,7 @@ test "all year, changes are the model's, and a changed letter is like one writte
 
     // In capitals, the marks reach the page just as they are.
     for marks in page { _ = steady.answer(marks.upper_ascii()) }
-    for command in ["", "send", "second", "farm"] {
+    for command in ["", fickle.send_command(), "second", "farm"] {
       expect fickle.answer(command) == steady.answer(command)
     }
 
@@ -961,7 +990,7 @@ test "all year, changes are the model's, and a changed letter is like one writte
 test "there's no second-best reading of a draft, or of an earlier letter than the last" {
   nothing_in_hand = "Hobb has no orders of yours in hand. Send him some first."
   expect after(["milk the goat", "second"]) == nothing_in_hand
-  expect after(["milk the goat", "send", "send", "second"]) == nothing_in_hand
+  expect after(["milk the goat", "send", "send blank", "second"]) == nothing_in_hand
 }
 
 fn without_vowels_or_spaces(page: Str) -> List<u8> {

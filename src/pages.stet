@@ -32,7 +32,7 @@ pub const help: Text = """
   One verb can take a list: "sow beets, beans and corn". Hobb reads the verb once,
   and never takes the same thing twice in a list. A letter can name six things.
 
-    send      post the letter, and let a month go by
+    send      post the letter, and let a month go by ("send blank" if it's empty)
     undo      strike out the last order
     change    rewrite one order, as in "change 2 mEnd the nets"
     words     list Hobb's words; "words boat" shows what looks like a boat
@@ -115,6 +115,11 @@ pub fn draft(unsent: Letter) -> Text {
   vowels = unsent.vowels_left().with_noun("vowel", "vowels")
   "{page}{orders} and {vowels} left. Type send to post the letter."
 }
+
+pub const letter_is_blank: Text =
+  "Your letter is blank. Write an order, or type \"send blank\" to skip a month."
+
+pub const letter_is_not_blank: Text = "Your letter isn't blank. Type send to post it."
 
 pub const undo_alone: Text =
   "Type undo alone to strike out the last order, or \"change 1\" for order 1."
