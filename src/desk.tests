@@ -434,6 +434,42 @@ test "a change is refused like any line, with the numbers of the letter that it 
   expect answers[1..] == ["Not written: {why}.", answers[0]]
 }
 
+test "a change that's refused for its vowels tells of those in the old order" {
+  answers = answers_to([
+    "mEnd the gAtE",
+    "change 1 mEnd the bOAt and nEts",
+    "",
+    "mEnd the nets",
+    "change 1 mEnd the bOAt",
+  ])
+  expect answers[1..] == [
+    "Not written: that takes 4 capital vowels, and you have 0 left, plus the 3 in order 1.",
+    answers[0],
+    "Not written: that takes 1 capital vowel, and you have 0 left.",
+    draft_of(["mend th boat"], "3 orders and 0 vowels"),
+  ]
+}
+
+test "a refused change speaks only of the order that it named, and only if that has vowels" {
+  answers = answers_to([
+    "sow corn. mEnd the gAte. mEnd the nets",
+    "change 2 mEnd the gAtE",
+    "change 3 mEnd the nEts",
+    "change 1 sOw corn",
+    "change 3",
+    "change 2 sOw lEEks, sOw corn",
+    "change 2 mEnd the zebra",
+  ])
+  expect answers[1..] == [
+    "Not written: that takes 3 capital vowels, and you have 0 left, plus the 2 in order 2.",
+    "Not written: that takes 2 capital vowels, and you have 0 left, plus the 1 in order 3.",
+    "Not written: that takes 1 capital vowel, and you have 0 left.",
+    draft_of(["sw crn", "mend th gat"], "2 orders and 1 vowel"),
+    "Not written: that takes 4 capital vowels, and you have 1 left, plus the 2 in order 2.",
+    "Not written: Hobb knows no thing like \"zbr\". Type words for a list.",
+  ]
+}
+
 test "February's letter can be changed, and after it a change is answered like undo" {
   var session = Desk(7)
   for _ in 0..11 { _ = session.answer("send blank") }
