@@ -1007,6 +1007,29 @@ fn Desk.try_a_change(edit self, edit page: List<Text>, edit rng: random.Rng) {
   expect @draft.orders.map(order => order.text()) == page
 }
 
+// All the vowels that a refusal says the player has. The number of an order isn't one of them.
+fn vowels_told_in(refusal: Str) -> Int {
+  (_, some(told)) = refusal.cut_text(" you have ") else panic("that isn't about vowels")
+  told.cut_text(" in order ").0.words().filter_map(word => word.to_int()).sum()
+}
+
+test "the vowels that a refusal says I have are just as many as the line may use" (seed: Int) {
+  // The same order, with from no vowels to four.
+  lines = ["mend the boat", "mEnd the boat", "mEnd the bOat", "mEnd the bOAt", "mEnd thE bOAt"]
+  var start = Desk(seed), rng = random.new(seed)
+  page = start.fill_letter(edit rng)
+  var openings = List.filled_by(page.size, at => "change {at + 1} ")
+  if start.draft.orders_left() > 0 { openings.push("") }
+
+  for opening in openings {
+    told = vowels_told_in(start.answer("{opening}{lines[4]}"))
+    for vowels, line in lines {
+      var session = copy start
+      expect session.answer("{opening}{line}").starts_with("Not written") == (vowels > told)
+    }
+  }
+}
+
 test "all year, changes are the model's, and a changed letter is like one written so" (seed: Int) {
   var fickle = Desk(seed), steady = Desk(seed), rng = random.new(seed)
   for _ in 0..12 {
