@@ -1,7 +1,7 @@
 # Notes
 
 ## Open questions about the spec
-- When a `change` is refused for its vowels, should "you have N left" count the old order's vowels too? The ticket frees them for the new order, but rule 7 wants the letter as it stands, and a refusal leaves the old order in it. Rule 7 is kept. So a player who is told of 0 left can still spend as many as the old order has.
+None.
 
 ## Rules that must always hold
 1. The steward's reading has exactly the consonants that I wrote, in order.
@@ -20,6 +20,7 @@
 14. When I change an order, the orders that I didn't name keep their marks and their sequence.
 15. A line whose first word is `undo` never adds to my letter.
 16. No month goes by on a blank page unless I typed `send blank`.
+17. When a change is refused for its vowels, those that I'm told I have, taken together, are exactly as many as the new line may use.
 
 ## Other rules that a player would notice
 - An order is typed in plain English or in bare consonants, as the player likes. Small vowels fade, and CAPITAL ones are smuggled.
@@ -38,7 +39,7 @@
 - Any line whose first word is `change`, in capitals or not, is that command. The next word must be just 1, 2, 3 or 4, and the draft must have that order, or else the player is only asked which order to change. Once the year is over, it gets the same answer as `undo`.
 - An order is a verb and one or more things, each with or without a determiner that agrees with it. Marks that make no such sentence are refused at the desk, with the rest of their line, and cost nothing.
 - A line with several things wrong is refused for the first order that can't be added: for a fifth order, or else a seventh thing, or else too many vowels, or else its first part that Hobb can't read, or else for naming a thing twice. A bare "and" is an order with no verb or thing.
-- A line that's refused for its vowels is told how many capital A, E, I, O and U it has, in every order, even one that Hobb couldn't read. It's also told what the letter has left without that line, as a blank line shows. That goes for a `change` too, but the capitals in the command itself aren't counted.
+- A line that's refused for its vowels is told how many capital A, E, I, O and U it has, in every order, even one that Hobb couldn't read. It's also told what the letter has left without that line, as a blank line shows. That goes for a `change` too, but the capitals in the command itself aren't counted. If the order that it names has any vowels, the refusal adds their count and the order's number.
 - Y is a consonant. A word with no consonants, such as "a", vanishes, unless its vowel is smuggled.
 - `words` splits what follows it at spaces and stops, as a letter would, and lists each look-alike once. If none of it would reach the page, it lists all his words.
 - A verb or noun that's spelled out in full outranks any score. Otherwise no vowel could tell `bat` from boat. Agreement still comes first, so `sm bat` is some bait. So does naming different things, so `sll cat nd cat` is the cat and the coat.

@@ -125,7 +125,8 @@ test "any refusal is for the model's reason, has true numbers and costs nothing"
 }
 
 // The answer gives this reason, and its numbers are those of the line and of the page as it stands.
-fn expect_refusal(answer: Str, fault: model.Fault, line: Str, page: [Text]) {
+// A change has the number of its order.
+fn expect_refusal(answer: Str, fault: model.Fault, line: Str, page: [Text], number: Int? = none) {
   match fault {
     :no_room => expect answer == "Not written: a letter holds only 4 orders."
     :no_things => expect answer == "Not written: a letter names only 6 things."
@@ -134,7 +135,12 @@ fn expect_refusal(answer: Str, fault: model.Fault, line: Str, page: [Text]) {
       needed = line.bytes.count(key => "AEIOU".has(key))
       vowels = if needed == 1 { "1 capital vowel" } else { "{needed} capital vowels" }
       left = 3 - model.count_vowels(page.join(" "))
-      expect answer == "Not written: that takes {vowels}, and you have {left} left."
+      var why = "that takes {vowels}, and you have {left} left"
+      if number is some(named) and model.count_vowels(page[named - 1]) > 0 {
+        why.add(", plus the {model.count_vowels(page[named - 1])} in order {named}")
+      }
+
+      expect answer == "Not written: {why}."
     }
     :no_reading => expect ["Hobb knows no ", "before \"", "an order is a verb and a thing"].any(
       why => answer.starts_with("Not written: {why}")
@@ -421,8 +427,14 @@ test "there's nothing to change in a blank letter, or in one that's been sent" {
 test "a change is refused like any line, with the numbers of the letter that it leaves alone" {
   no_order = "an order is a verb and a thing, as in \"mend the boat, sow beets\""
   (line, why) = each(
-    ("CHANGE 1 mEnd thE gAte", "that takes 3 capital vowels, and you have 1 left"),
-    ("change 1 sOw cOrn. sOw zEbras", "that takes 4 capital vowels, and you have 1 left"),
+    (
+      "CHANGE 1 mEnd thE gAte",
+      "that takes 3 capital vowels, and you have 1 left, plus the 1 in order 1",
+    ),
+    (
+      "change 1 sOw cOrn. sOw zEbras",
+      "that takes 4 capital vowels, and you have 1 left, plus the 1 in order 1",
+    ),
     ("change 1 sow corn, sow leeks, sow beans", "a letter holds only 4 orders"),
     ("change 1 sow corn, leeks, beans, onions", "a letter names only 6 things"),
     ("change 1 milk the zebra", "Hobb knows no thing like \"zbr\". Type words for a list"),
@@ -998,7 +1010,7 @@ fn Desk.try_a_change(edit self, edit page: List<Text>, edit rng: random.Rng) {
   (above, below) = (copy page[..number - 1], copy page[number..])
   if model.first_fault(above + below + model.orders_on(line)) is some(fault) {
     expect self == before
-    expect_refusal(answer, fault, line, page)
+    expect_refusal(answer, fault, line, page, number)
   } else {
     page = above + model.orders_on(line) + below
     expect answer == @answer("")

@@ -18,7 +18,8 @@ pub type Refusal =
   | unreadable(Order)
   | too_many_orders
   | too_many_things
-  | too_many_vowels(needed: Int, left: Int)
+  // The line could have used those that are `left`, and those `freed` from the order at `at`.
+  | too_many_vowels(needed: Int, left: Int, freed: Int, at: Size)
 
 pub fn Letter.new() -> Letter { Letter {} }
 
@@ -53,12 +54,12 @@ pub fn Letter.write(edit self, typed: [u8]) {
   claim if fails { identical(self, old self) }
 
   // A refusal's numbers are true of the line as it was typed, and of the letter as it stands.
-  claim if fails :too_many_vowels(needed, left) {
-    needed == capital_vowels_in(typed) and left == 3 - vowels_on(@orders)
+  claim if fails :too_many_vowels(needed, left, freed, _) {
+    needed == capital_vowels_in(typed) and left == 3 - vowels_on(@orders) and freed == 0
   }
 
   // Nobody is told that they're short of vowels when they have enough.
-  claim if fails :too_many_vowels(needed, left) { 0 <= left < needed }
+  claim if fails :too_many_vowels(needed, left, _, _) { 0 <= left < needed }
 
   // However the line is split, no letter of the alphabet is lost, added or moved.
   claim if succeeds {
@@ -85,8 +86,16 @@ pub fn Letter.rewrite(edit self, at: Size, typed: [u8]) {
     and @orders[@orders.size - below.size..] == below
 
   // A refusal's numbers are true of the line, and of the letter with its old order still in it.
-  claim if fails :too_many_vowels(needed, left) {
-    needed == capital_vowels_in(typed) and left == 3 - vowels_on(@orders) and 0 <= left < needed
+  claim if fails :too_many_vowels(needed, left, freed, named) {
+    needed == capital_vowels_in(typed)
+      and left == 3 - vowels_on(@orders)
+      and named == at
+      and freed == script.vowels_in(grammar.page_of(@orders[at]))
+  }
+
+  // Together, the vowels that it tells of are all that the other orders leave, and still too few.
+  claim if fails :too_many_vowels(needed, left, freed, _) {
+    left + freed == 3 - vowels_on(above + below) and 0 <= left <= left + freed < needed
   }
 
   proof vowels_are_among_letters(orders_in(script.ink(typed)))
@@ -101,13 +110,19 @@ fn Letter.spliced(self, start: Size, end: Size, orders: [Order]) -> Letter {
   spec wanted = @orders[..start] + orders + @orders[end..]
   claim succeeds == can_be_sent(wanted)
   claim if succeeds { result.orders == wanted }
-  claim if fails :too_many_vowels(needed, left) {
-    needed == vowels_on(orders) and left == 3 - vowels_on(@orders) and 0 <= left < needed
+  claim if fails :too_many_vowels(needed, left, freed, named) {
+    needed == vowels_on(orders)
+      and left == 3 - vowels_on(@orders)
+      and named == start
+      and freed == vowels_on(@orders[start..end])
+      and left + freed == 3 - vowels_on(@orders[..start] + @orders[end..])
+      and 0 <= left <= left + freed < needed
   }
 
-  // Striking orders out can only free vowels, so a refused line needs more than were left before.
+  // Each vowel in the letter is either freed, or kept by one of the other orders.
   prove @orders == @orders[..start] + @orders[start..end] + @orders[end..]
-  prove vowels_on(@orders) >= vowels_on(@orders[..start]) + vowels_on(@orders[end..])
+  prove vowels_on(@orders)
+    == vowels_on(@orders[..start]) + vowels_on(@orders[start..end]) + vowels_on(@orders[end..])
 
   var changed = copy self
   changed.orders.remove_range(start, end)
@@ -125,7 +140,8 @@ fn Letter.spliced(self, start: Size, end: Size, orders: [Order]) -> Letter {
     if changed.orders.size == max_orders { fail Refusal.too_many_orders }
     if order.things.size > max_things - changed.things_named() { fail Refusal.too_many_things }
     if script.count_vowels(order.text()) > changed.vowels_left() {
-      fail Refusal.too_many_vowels(vowels_spent_by(orders), @vowels_left())
+      freed = vowels_spent_by(@orders[start..end])
+      fail Refusal.too_many_vowels(vowels_spent_by(orders), @vowels_left(), freed, start)
     }
 
     if grammar.readings(order).is_empty() { fail Refusal.unreadable(order) }

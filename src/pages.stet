@@ -130,8 +130,10 @@ pub fn refusal(reason: Refusal) -> Text {
   why = match reason {
     :too_many_orders => "a letter holds only {letter.max_orders} orders"
     :too_many_things => "a letter names only {letter.max_things} things"
-    :too_many_vowels(needed, left) => {
-      "that takes {needed.with_noun("capital vowel", "capital vowels")}, and you have {left} left"
+    :too_many_vowels(needed, left, freed, at) => {
+      vowels = needed.with_noun("capital vowel", "capital vowels")
+      plus = if freed > 0 { ", plus the {freed} in order {at + 1}" } else { "" }
+      "that takes {vowels}, and you have {left} left{plus}"
     }
     :unreadable(order) => why_unreadable(order)
   }

@@ -53,7 +53,7 @@ expect_text out 'best:    sew boat, ball, crane, hearse, mole, ship  16 = sense 
   head -c 10000000 /dev/zero | tr '\0' '1'
   printf '\nmilk the goat\nchange 2 feed the pIg\n'
 } | "$PROGRAM" > out
-expect_text out 'that takes 3,000,000 capital vowels, and you have 2 left.'
+expect_text out 'that takes 3,000,000 capital vowels, and you have 2 left, plus the 1 in order 1.'
 expect_text out 'Say which order to change'
 [ "$(grep -c '^  1\. sow crn$' out)" = 3 ]
 expect_text out '2. fd th pig'
