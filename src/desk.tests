@@ -671,6 +671,16 @@ test "help says that February's new jobs have only one letter" {
     """
 }
 
+test "a sale takes a later job away, and help ends by saying so" {
+  (line, has_job) = each(("milk the gOat", true), ("sell the gOat", false))
+  answers = answers_to([line, "send", "clerk", "help"])
+  expect answers[2].contains("* The goat is about to kid") == has_job
+  expect answers[3].ends_with("""
+    Beasts cost 6s and gear 4s, and they sell for half. While one is sold, any job
+    for it goes away or never turns up, with no reward or penalty.
+    """)
+}
+
 test "help tells of lists, and of how they score" {
   help = after(["help"])
   expect help.cut_text("\n\n").0.ends_with("""
