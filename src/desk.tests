@@ -721,10 +721,22 @@ fn letters_promised(month: Month) -> Int {
   }
 }
 
-test "in any year, a job costs 3s just when help says that it will" (seed: Int) {
+// Whether a player who has read `help` expects to hear no more of this job.
+fn is_called_off(job: Job, state: Game) -> Bool {
+  promise =
+    "While one is sold, any job\nfor it goes away or never turns up, with no reward or penalty."
+  state.farm.has_sold(job.deed.thing) and after(["help"]).contains(promise)
+}
+
+test "in any year, a job turns up, goes away or costs 3s just when help says that it will" (
+  seed: Int,
+) {
   var session = Desk(seed), rng = random.new(seed), letters_left = Map<Job, Int>()
   for month in Month.all {
-    for job in session.game.report.new_jobs { letters_left[job] = letters_promised(month) }
+    new_jobs = jobs.draw(seed, month.season, Int(month) % 3)
+      .filter(job => not is_called_off(job, session.game))
+    expect session.game.report.new_jobs == new_jobs
+    for job in new_jobs { letters_left[job] = letters_promised(month) }
     for job in letters_left.keys() {
       match rng.below(6) {
         0 => _ = session.answer("{job.deed.verb.name} the {job.deed.thing.name}")
@@ -739,9 +751,7 @@ test "in any year, a job costs 3s just when help says that it will" (seed: Int) 
     // What his readings earned or cost is their own affair. Any other loss has to be a job's.
     Report { readings, outcomes, .. } = session.game.report
     done = readings.flat_map(found => deeds_in(found.best.reading))
-    letters_left.retain(
-      (job, _) => not done.has(job.deed) and not session.game.farm.has_sold(job.deed.thing)
-    )
+    letters_left.retain((job, _) => not done.has(job.deed) and not is_called_off(job, session.game))
     for _, edit left in letters_left { left -= 1 }
     due = letters_left.keys().filter(job => letters_left[job] == 0)
     letters_left.retain((_, left) => left > 0)
