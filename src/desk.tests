@@ -668,6 +668,8 @@ test "help says that February's new jobs have only one letter" {
     No job can wait past February, so that month's new jobs have only one letter.
     A crop is sown (1s), reaped and sold (9s, with 6s more if it was weeded and 3s
     more in winter). The goat's milk brings 2s a month, and the sheep's wool 6s.
+    Beasts cost 6s and gear 4s, and they sell for half. While one is sold, any job
+    for it goes away or never turns up, with no reward or penalty.
     """
 }
 

@@ -8,6 +8,8 @@ pub const wool_price = 6
 pub const crop_price = 9
 pub const weeding_bonus = 6
 pub const winter_bonus = 3
+pub const beast_price = 6
+pub const gear_price = 4
 
 const first_purse = 10
 
@@ -47,8 +49,8 @@ pub fn Farm.new() -> Farm { Farm {} }
 
 // What a dealer asks. He offers half of that.
 table asking_price(kind: Kind) -> Int? {
-  :beast => 6
-  :gear  => 4
+  :beast => beast_price
+  :gear  => gear_price
   else   => none
 }
 

@@ -52,6 +52,8 @@ pub const help: Text = """
   No job can wait past February, so that month's new jobs have only one letter.
   A crop is sown ({farm.seed_price}s), reaped and sold ({farm.crop_price}s, with {farm.weeding_bonus}s more if it was weeded and {farm.winter_bonus}s
   more in winter). The goat's milk brings {farm.milk_price}s a month, and the sheep's wool {farm.wool_price}s.
+  Beasts cost {farm.beast_price}s and gear {farm.gear_price}s, and they sell for half. While one is sold, any job
+  for it goes away or never turns up, with no reward or penalty.
   """
 
 // What follows the steward's letter: the month ahead, or how the year has ended.
