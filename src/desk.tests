@@ -624,6 +624,15 @@ test "the year ends after twelve letters" {
     == "The year is over. Type second, clerk or quit."
 }
 
+test "quit gives the year's number until rent day has shown it" {
+  var session = Desk(12345)
+  months = each(0, 1, 11, 12)
+  for _ in 0..months { _ = session.say(["milk the gOat", "send"]) }
+  replay = if months < 12 { " That was year 12345, which --seed 12345 plays again." } else { "" }
+  expect session.say(["sow corn", "QUIT"]) == "You lay down your pen.{replay}"
+  expect session.is_closed
+}
+
 // What follows Hobb's letter: the month ahead, or rent day.
 fn heading_of(page: Str) -> Str {
   page.split_text("\n\n").last() else panic("a page has a part")
