@@ -33,3 +33,13 @@ test "the terminal shows the desk's answers as they are, and nothing else" with 
     expect run_command("--seed 7", input: input).stdout == expected
   })
 }
+
+test "a year that's left by quit, in any month, can be played again from what it showed"
+    with scenarios {
+  input = "milk the gOat\nsend\n".repeat(each(0..=12)) + "quit\n"
+  with_game(() => {
+    played = run_command("", input: input).stdout
+    (_, some(rest)) = played.cut_text("--seed ") else panic("the year's number is never shown")
+    expect run_command("--seed {rest.cut(' ').0}", input: input).stdout == played
+  })
+}
