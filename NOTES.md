@@ -57,4 +57,4 @@ None.
 - An order that's neither a job nor farm work is attempted anyway, and costs from 0s to 3s.
 - Only the purse counts on rent day: 150s keeps the farm, and 200s is a triumph.
 - The rent needn't take vowels. A player who steers Hobb by plurals, small words and foresight alone can pay it in many years, and deserves the farm.
-- A game isn't saved. It ends with `quit`, or at the end of the input.
+- A game isn't saved. It ends with `quit`, or at the end of the input. Before rent day, `quit` gives the year's number, for `--seed`. The end of the input prints nothing.

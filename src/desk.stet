@@ -130,7 +130,7 @@ pub fn Desk.answer(edit self, typed: [u8]) -> Text {
   match command_in(typed) {
     :quit => {
       @is_closed = true
-      "You lay down your pen."
+      pages.parting(@game)
     }
     :help => pages.help
     :look_up => look_up_each(typed)

@@ -565,7 +565,8 @@ test "send with any other words is refused like a bad order" {
   expect session.answer(line).starts_with("Not written: ") and session == Desk(7)
 }
 
-test "help tells of send blank" {
+test "help tells of send blank, and that a game isn't saved" {
+  expect after(["help"]).contains("\n  quit      leave the game, which isn't saved\n")
   expect after(["help"]).contains(
     "\n  send      post the letter, and let a month go by (\"send blank\" if it's empty)\n"
   )

@@ -39,7 +39,7 @@ pub const help: Text = """
     farm      see the purse, the crops, the jobs and what's on Hobb's mind
     second    see Hobb's second-best reading of your last letter, and why it lost
     clerk     have Hobb's last letter read out, with its vowels
-    quit      leave the game
+    quit      leave the game, which isn't saved
 
   Hobb keeps every consonant and every vowel that you send. He takes a word that's
   spelled out in full as it stands. Otherwise he picks the reading that scores most:
@@ -61,7 +61,7 @@ pub fn outlook(state: Game) -> Text {
   money = "Purse {state.farm.purse}s, rent {game.rent}s"
   if state.ending() is some(ending) {
     return "=== Rent day. {money} ===\n{paragraphs(farewell(ending))}\n"
-      + "That was year {state.seed}, which --seed {state.seed} plays again. {after_the_end}"
+      + "{how_to_replay(state.seed)} {after_the_end}"
   }
 
   season = state.month.season
@@ -69,6 +69,14 @@ pub fn outlook(state: Game) -> Text {
   if state.month == :february { page.add("{last_letter_warning}\n") }
   page + almanac(season)
 }
+
+// The answer to `quit`. Once the year is over, rent day has already given its number.
+pub fn parting(state: Game) -> Text {
+  page = "You lay down your pen."
+  if state.is_over { page } else { "{page} {how_to_replay(state.seed)}" }
+}
+
+fn how_to_replay(seed: Int) -> Text { "That was year {seed}, which --seed {seed} plays again." }
 
 const last_letter_warning: Text =
   "This is your last letter. Each job still open after it, old or new, costs {jobs.penalty}s."
