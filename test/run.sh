@@ -57,3 +57,16 @@ expect_text out 'that takes 3,000,000 capital vowels, and you have 2 left, plus 
 expect_text out 'Say which order to change'
 [ "$(grep -c '^  1\. sow crn$' out)" = 3 ]
 expect_text out '2. fd th pig'
+
+# A huge line after undo or send changes nothing.
+{
+  printf 'sow corn\nundo '
+  yes 'mlk gt,' | head -n 1000000 | tr -d '\n'
+  printf '\nsend'
+  yes ' blank' | head -n 1000000 | tr -d '\n'
+  printf '\n\nquit\n'
+} | "$PROGRAM" --seed 7 > out
+expect_text out 'Type undo alone to strike out the last order'
+expect_text out 'Not written: an order is a verb and a thing'
+[ "$(grep -c '^3 orders and 3 vowels left' out)" = 2 ]
+expect_text out 'You lay down your pen. That was year 7, which --seed 7 plays again.'
