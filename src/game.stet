@@ -132,6 +132,8 @@ pub fn Game.send(edit self, sent: Letter) {
   @report = Report { readings }
   @steward.let_thoughts_fade()
   tasks = tasks_in(readings)
+
+  // There is one task for each thing named, so any later outcome in the report is not an order's.
   prove tasks.size == sent.things_named()
   for at, task in tasks {
     invariant @report.outcomes.size == at
