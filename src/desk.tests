@@ -7,85 +7,137 @@ import ./lexicon { Season, Verb }
 import ./model { Scored }
 import ./steward { Circumstances, Topic }
 
+// Starts that year, types the lines, and returns every answer.
+fn answers_in_year(year: Int, lines: [Str]) -> List<Text> {
+  var session = Desk(year)
+  lines.map(line => session.answer(line))
+}
+
 // Types the lines, and returns the answer to the last.
-fn Desk.say(edit self, lines: [Str]) -> Text {
+fn say(edit session: Desk, lines: [Str]) -> Text {
   var answer = ""
-  for line in lines { answer = @answer(line) }
+  for line in lines { answer = session.answer(line) }
   answer
 }
 
 // The command that posts the draft as it stands.
-fn Desk.send_command(self) -> Text {
-  if @draft.orders.is_empty() { "send blank" } else { "send" }
+fn send_command(session: Desk) -> Text {
+  if session.draft.orders.is_empty() { "send blank" } else { "send" }
 }
 
-fn after(lines: [Str]) -> Text {
-  var session = Desk(1)
-  session.say(lines)
+// Posts a blank page for each month, and returns the answer to the last.
+fn skip_months(edit session: Desk, months: Int) -> Text {
+  var answer = ""
+  for _ in 0..months {
+    expect not session.game.is_over
+    answer = session.answer("send blank")
+  }
+
+  answer
+}
+
+// Types at least one good order among other lines, and returns the orders that the model accepts.
+fn fill_letter(edit session: Desk, edit rng: random.Rng) -> List<Text> {
+  var orders = List<Text>()
+  while orders.is_empty() or rng.below(6) > 0 {
+    line = model.draw_line(edit rng)
+    _ = session.answer(line)
+    longer = orders + model.orders_on(line)
+    if model.is_good_letter(longer) { orders = longer }
+  }
+
+  orders
+}
+
+// The draft, as it's shown with these orders and with so much left.
+fn draft_of(orders: [Str], left: Str) -> Text {
+  var page = ""
+  for at, order in orders { page.add("  {at + 1}. {order}\n") }
+  "{page}{left} left. Type send to post the letter."
+}
+
+// The answer gives this reason, and its numbers are those of the line and of the page as it stands.
+// A change has the number of its order.
+fn expect_refusal(answer: Str, fault: model.Fault, line: Str, page: [Text], number: Int? = none) {
+  match fault {
+    :no_room => expect answer == "Not written: a letter holds only 4 orders."
+    :no_things => expect answer == "Not written: a letter names only 6 things."
+    :repeated => expect answer == "Not written: an order can't name the same thing twice."
+    :no_vowels => {
+      needed = line.bytes.count(key => "AEIOU".has(key))
+      vowels = if needed == 1 { "1 capital vowel" } else { "{needed} capital vowels" }
+      left = 3 - model.count_vowels(page.join(" "))
+      var why = "that takes {vowels}, and you have {left} left"
+      if number is some(named) and model.count_vowels(page[named - 1]) > 0 {
+        why.add(", plus the {model.count_vowels(page[named - 1])} in order {named}")
+      }
+
+      expect answer == "Not written: {why}."
+    }
+    :no_reading => expect ["Hobb knows no ", "before \"", "an order is a verb and a thing"].any(
+      why => answer.starts_with("Not written: {why}")
+    )
+  }
 }
 
 test "the draft shows only what will reach Hobb" {
-  expect after(["mend the bOat", "sow beets", "sow corn", "undo"])
-    == "  1. mnd th bot\n  2. sw bts\n2 orders and 2 vowels left. Type send to post the letter."
+  expect answers_in_year(1, ["mend the bOat", "sow beets", "sow corn", "undo"]).last()
+    == draft_of(["mnd th bot", "sw bts"], "2 orders and 2 vowels")
 }
 
 test "a refusal says what's wrong" {
-  expect after(["tickle the goat"])
+  expect Desk(1).answer("tickle the goat")
     == "Not written: Hobb knows no verb like \"tckl\". Type words for a list."
-  expect after(["milk the zebra"])
+  expect Desk(1).answer("milk the zebra")
     == "Not written: Hobb knows no thing like \"zbr\". Type words for a list."
-  expect after(["milk old goat"]) == "Not written: before \"gt\", Hobb can make nothing of \"ld\"."
-  expect after(["milk"])
+  expect Desk(1).answer("milk old goat")
+    == "Not written: before \"gt\", Hobb can make nothing of \"ld\"."
+  expect Desk(1).answer("milk")
     == "Not written: an order is a verb and a thing, as in \"mend the boat, sow beets\"."
-  expect after(["MILK THE GOAT"])
+  expect Desk(1).answer("MILK THE GOAT")
     == "Not written: that takes 4 capital vowels, and you have 3 left."
-  expect after(["undo"]) == "There's nothing to strike out."
-}
-
-// Types the lines in year 7, and returns every answer.
-fn answers_to(lines: [Str]) -> List<Text> {
-  var session = Desk(7)
-  lines.map(line => session.answer(line))
+  expect Desk(1).answer("undo") == "There's nothing to strike out."
 }
 
 test "a refusal counts the whole line's vowels, and the line costs none" {
-  expect answers_to(["mEnd the gAte, mEnd the nEts", "", "mEnd the gAte, mEnd the nets"]) == [
-    "Not written: that takes 4 capital vowels, and you have 3 left.",
-    "4 orders and 3 vowels left. Type send to post the letter.",
-    "  1. mend th gat\n  2. mend th nts\n2 orders and 0 vowels left. Type send to post the letter.",
-  ]
+  expect answers_in_year(7, ["mEnd the gAte, mEnd the nEts", "", "mEnd the gAte, mEnd the nets"])
+    == [
+      "Not written: that takes 4 capital vowels, and you have 3 left.",
+      draft_of([], "4 orders and 3 vowels"),
+      draft_of(["mend th gat", "mend th nts"], "2 orders and 0 vowels"),
+    ]
 }
 
 test "a refusal counts the vowels after the order that ran out" {
-  expect answers_to(["sOw lEEks, sOw bEEts, sOw cOrn", ""]) == [
+  expect answers_in_year(7, ["sOw lEEks, sOw bEEts, sOw cOrn", ""]) == [
     "Not written: that takes 8 capital vowels, and you have 3 left.",
-    "4 orders and 3 vowels left. Type send to post the letter.",
+    draft_of([], "4 orders and 3 vowels"),
   ]
 }
 
 test "a refusal says what the letter has left, before and after an undo" {
   line = "mEnd the gAte; sOw bEEts"
-  expect answers_to(["mEnd the nets", line, "", "undo", line]) == [
-    "  1. mend th nts\n3 orders and 2 vowels left. Type send to post the letter.",
+  expect answers_in_year(7, ["mEnd the nets", line, "", "undo", line]) == [
+    draft_of(["mend th nts"], "3 orders and 2 vowels"),
     "Not written: that takes 5 capital vowels, and you have 2 left.",
-    "  1. mend th nts\n3 orders and 2 vowels left. Type send to post the letter.",
-    "4 orders and 3 vowels left. Type send to post the letter.",
+    draft_of(["mend th nts"], "3 orders and 2 vowels"),
+    draft_of([], "4 orders and 3 vowels"),
     "Not written: that takes 5 capital vowels, and you have 3 left.",
   ]
 }
 
 test "a refusal speaks of one vowel in the singular, and doesn't count Y" {
   lines = ["mEnd the bOAt", "milk the goat, sOw corn", "sOw corn. mIlk mY gOat!", ""]
-  expect answers_to(lines) == [
-    "  1. mend th boat\n3 orders and 0 vowels left. Type send to post the letter.",
+  expect answers_in_year(7, lines) == [
+    draft_of(["mend th boat"], "3 orders and 0 vowels"),
     "Not written: that takes 1 capital vowel, and you have 0 left.",
     "Not written: that takes 3 capital vowels, and you have 0 left.",
-    "  1. mend th boat\n3 orders and 0 vowels left. Type send to post the letter.",
+    draft_of(["mend th boat"], "3 orders and 0 vowels"),
   ]
 }
 
 test "a line with several faults is refused for the first, and an unreadable order's vowels count" {
-  expect answers_to([
+  expect answers_in_year(7, [
     "sOw lEEks, sOw corn, milk the zEbra",
     "milk the zebra, sOw lEEks, sOw corn",
     "sow beets, sow corn, sow leeks, sow beans, sOw OnIOns",
@@ -95,7 +147,7 @@ test "a line with several faults is refused for the first, and an unreadable ord
       "Not written: that takes 5 capital vowels, and you have 3 left.",
       "Not written: Hobb knows no thing like \"zbr\". Type words for a list.",
       "Not written: a letter holds only 4 orders.",
-      "4 orders and 3 vowels left. Type send to post the letter.",
+      draft_of([], "4 orders and 3 vowels"),
     ]
 }
 
@@ -124,36 +176,10 @@ test "any refusal is for the model's reason, has true numbers and costs nothing"
   }
 }
 
-// The answer gives this reason, and its numbers are those of the line and of the page as it stands.
-// A change has the number of its order.
-fn expect_refusal(answer: Str, fault: model.Fault, line: Str, page: [Text], number: Int? = none) {
-  match fault {
-    :no_room => expect answer == "Not written: a letter holds only 4 orders."
-    :no_things => expect answer == "Not written: a letter names only 6 things."
-    :repeated => expect answer == "Not written: an order can't name the same thing twice."
-    :no_vowels => {
-      needed = line.bytes.count(key => "AEIOU".has(key))
-      vowels = if needed == 1 { "1 capital vowel" } else { "{needed} capital vowels" }
-      left = 3 - model.count_vowels(page.join(" "))
-      var why = "that takes {vowels}, and you have {left} left"
-      if number is some(named) and model.count_vowels(page[named - 1]) > 0 {
-        why.add(", plus the {model.count_vowels(page[named - 1])} in order {named}")
-      }
-
-      expect answer == "Not written: {why}."
-    }
-    :no_reading => expect ["Hobb knows no ", "before \"", "an order is a verb and a thing"].any(
-      why => answer.starts_with("Not written: {why}")
-    )
-  }
-}
-
 test "March's heading can be typed as it stands" {
-  answers = answers_to(["sow beets, beans, corn, leeks and onions", "send", "second", "farm"])
-  expect answers[0] == """
-      1. sw bts, bns, crn, lks nd nns
-    1 order and 3 vowels left. Type send to post the letter.
-    """
+  answers =
+    answers_in_year(7, ["sow beets, beans, corn, leeks and onions", "send", "second", "farm"])
+  expect answers[0] == draft_of(["sw bts, bns, crn, lks nd nns"], "1 order and 3 vowels")
 
   expect answers[1].starts_with("""
     Hobb reads:
@@ -179,7 +205,7 @@ test "March's heading can be typed as it stands" {
 }
 
 test "one misread verb spoils a whole list" {
-  answers = answers_to([
+  answers = answers_in_year(7, [
     "mend the gate and the nets",
     "send",
     "second",
@@ -200,14 +226,17 @@ test "one misread verb spoils a whole list" {
 }
 
 test "the same marks twice in a list are two things, with no second reading" {
-  answers = answers_to([
+  answers = answers_in_year(7, [
     "mEnd the gate and the gate",
     "milk the duck, the dock",
     "sell the cAt and the cAt",
     "send",
     "second",
   ])
-  expect answers[2].ends_with("\n0 orders and 0 vowels left. Type send to post the letter.")
+  expect answers[2] == draft_of(
+    ["mend th gt nd th gt", "mlk th dck, th dck", "sll th cat nd th cat"],
+    "0 orders and 0 vowels",
+  )
   expect answers[3].contains("=== April, in spring. Purse 19s")
   expect answers[4] == """
       mend th gt nd th gt   best:    mend the gate and the goat  7 = sense 3 + season 2 + mind 2, 1 spelled out
@@ -220,7 +249,7 @@ test "the same marks twice in a list are two things, with no second reading" {
 }
 
 test "an order keeps the and that begins it, in the draft and in the reading" {
-  answers = answers_to([
+  answers = answers_in_year(7, [
     "mEnd the gate and sow beets,beans, and corn. And milk the goat",
     "undo",
     "undo",
@@ -228,14 +257,10 @@ test "an order keeps the and that begins it, in the draft and in the reading" {
     "send",
     "second",
   ])
-  expect answers[0] == """
-      1. mend th gt
-      2. nd sw bts, bns, nd crn
-      3. and mlk th gt
-    1 order and 1 vowel left. Type send to post the letter.
-    """
+  expect answers[0]
+    == draft_of(["mend th gt", "nd sw bts, bns, nd crn", "and mlk th gt"], "1 order and 1 vowel")
 
-  expect answers[2] == "  1. mend th gt\n3 orders and 2 vowels left. Type send to post the letter."
+  expect answers[2] == draft_of(["mend th gt"], "3 orders and 2 vowels")
   expect answers[5] == """
       mend th gt           best:    mend the gate                 5 = sense 3 + mind 2, 1 spelled out
                            second:  mend the goat                 2 = season 2, 1 spelled out
@@ -247,23 +272,23 @@ test "an order keeps the and that begins it, in the draft and in the reading" {
 test "a line is refused for a fifth order, then for a seventh thing, and then for its vowels" {
   five_things = "sow beets, beans, corn, leeks and onions"
   no_things = "Not written: a letter names only 6 things."
-  expect after([
+  expect answers_in_year(1, [
     five_things,
     each("mend the gate and the nets", "mEnd the gAte and the nEts and zebras"),
-  ]) == no_things
-  expect after([five_things, "mEnd the gAte and the nEts"]) == no_things
-  expect after([five_things, "milk the gOat", "feed the pig"]) == no_things
+  ]).last() == no_things
+  expect answers_in_year(1, [five_things, "mEnd the gAte and the nEts"]).last() == no_things
+  expect answers_in_year(1, [five_things, "milk the gOat", "feed the pig"]).last() == no_things
 
   four_orders = "feed the pig, ride the mule, milk the goat, sow beets and beans"
-  expect after([four_orders])
-    .ends_with("\n0 orders and 3 vowels left. Type send to post the letter.")
-  expect after([four_orders, each("shoo the moles", "shoo moles and hares")])
+  expect Desk(1).answer(four_orders)
+    == draft_of(["fd th pg", "rd th ml", "mlk th gt", "sw bts nd bns"], "0 orders and 3 vowels")
+  expect answers_in_year(1, [four_orders, each("shoo the moles", "shoo moles and hares")]).last()
     == "Not written: a letter holds only 4 orders."
-  expect after([
+  expect answers_in_year(1, [
     four_orders,
     "undo",
     each("sow bEEts and lEEks", "sow bEEts and bEEts", "sow zEbrAs And lEeks"),
-  ]) == "Not written: that takes 4 capital vowels, and you have 3 left."
+  ]).last() == "Not written: that takes 4 capital vowels, and you have 3 left."
 }
 
 test "a list is refused for its first part that Hobb can't read, or else for a thing named twice" {
@@ -285,15 +310,17 @@ test "a list is refused for its first part that Hobb can't read, or else for a t
     ("milk gOat, gOat and zebra", "Hobb knows no thing like \"zbr\". Type words for a list"),
   )
 
-  expect answers_to(["sow beets", line, ""])[1..] == [
-    "Not written: {why}.",
-    "  1. sw bts\n3 orders and 3 vowels left. Type send to post the letter.",
-  ]
+  expect answers_in_year(7, ["sow beets", line, ""])[1..]
+    == ["Not written: {why}.", draft_of(["sw bts"], "3 orders and 3 vowels")]
 }
 
 test "each thing in a list is paid for in turn, until the purse is empty" {
-  answers =
-    answers_to(["buy a pUg, a shIp and a hEarse", "sell the goat and the nets", "send", "clerk"])
+  answers = answers_in_year(7, [
+    "buy a pUg, a shIp and a hEarse",
+    "sell the goat and the nets",
+    "send",
+    "clerk",
+  ])
   expect answers[2].starts_with("""
     Hobb reads:
       by pug, ship nd hers  ->  buy pug, ship and hearse
@@ -310,15 +337,8 @@ test "each thing in a list is paid for in turn, until the purse is empty" {
   ]
 }
 
-// The draft, as it's shown with these orders and with so much left.
-fn draft_of(orders: [Str], left: Str) -> Text {
-  var page = ""
-  for at, order in orders { page.add("  {at + 1}. {order}\n") }
-  "{page}{left} left. Type send to post the letter."
-}
-
 test "vowels can be put into orders that are already written" {
-  answers = answers_to([
+  answers = answers_in_year(7, [
     "mend the gate, mend the nets, sow beets, beans and corn",
     "change 1 mEnd the gate",
     "change 2 mEnd the nets",
@@ -342,7 +362,7 @@ test "vowels can be put into orders that are already written" {
 }
 
 test "a full letter can be changed" {
-  answers = answers_to([
+  answers = answers_in_year(7, [
     "mEnd the gAte, mEnd the nets, sow corn, milk the goat",
     "change 1 mEnd the gate",
     "change 4 milk the gOat",
@@ -359,7 +379,7 @@ test "a full letter can be changed" {
 }
 
 test "a change may hold a list or several orders, and undo still strikes out the last" {
-  answers = answers_to([
+  answers = answers_in_year(7, [
     "sow beets, beans, corn, leeks and onions; milk the goat",
     "change 1 sow corn, beans and leeks, beets and onions",
     "change 1 mEnd the gate and the nets, and sow leeks. sow corn",
@@ -378,7 +398,7 @@ test "a change may hold a list or several orders, and undo still strikes out the
 }
 
 test "a change with no order only strikes out, and the command's capitals cost nothing" {
-  answers = answers_to([
+  answers = answers_in_year(7, [
     "mEnd the gate. mEnd the nets. sow corn. milk the gOat",
     "change 2",
     "CHANGE  1   And sow beets",
@@ -415,13 +435,14 @@ test "a change has to name one of the draft's orders, by its digit alone" {
     "change 12",
   )
 
-  expect answers_to(["mEnd the gate, sow corn", line, ""])[1..]
+  expect answers_in_year(7, ["mEnd the gate, sow corn", line, ""])[1..]
     == [say_which, draft_of(["mend th gt", "sw crn"], "2 orders and 2 vowels")]
 }
 
 test "there's nothing to change in a blank letter, or in one that's been sent" {
-  expect after(["change 1 milk the goat"]) == say_which
-  expect after(["mEnd the gate, sow corn", "send", "change 1 mEnd the nets"]) == say_which
+  expect Desk(1).answer("change 1 milk the goat") == say_which
+  expect answers_in_year(1, ["mEnd the gate, sow corn", "send", "change 1 mEnd the nets"]).last()
+    == say_which
 }
 
 test "a change is refused like any line, with the numbers of the letter that it leaves alone" {
@@ -442,12 +463,12 @@ test "a change is refused like any line, with the numbers of the letter that it 
     ("change 3 send", no_order),
   )
 
-  answers = answers_to(["mEnd the gate, sOw beets, beans, milk the goat", line, ""])
+  answers = answers_in_year(7, ["mEnd the gate, sOw beets, beans, milk the goat", line, ""])
   expect answers[1..] == ["Not written: {why}.", answers[0]]
 }
 
 test "a change that's refused for its vowels tells of those in the old order" {
-  answers = answers_to([
+  answers = answers_in_year(7, [
     "mEnd the gAtE",
     "change 1 mEnd the bOAt and nEts",
     "",
@@ -463,7 +484,7 @@ test "a change that's refused for its vowels tells of those in the old order" {
 }
 
 test "a refused change speaks only of the order that it named, and only if that has vowels" {
-  answers = answers_to([
+  answers = answers_in_year(7, [
     "sow corn. mEnd the gAte. mEnd the nets",
     "change 2 mEnd the gAtE",
     "change 3 mEnd the nEts",
@@ -484,18 +505,20 @@ test "a refused change speaks only of the order that it named, and only if that 
 
 test "February's letter can be changed, and after it a change is answered like undo" {
   var session = Desk(7)
-  for _ in 0..11 { _ = session.answer("send blank") }
-  expect session.say(["milk the goat", "change 1 milk the gOat"])
+  _ = skip_months(edit session, 11)
+  expect say(edit session, ["milk the goat", "change 1 milk the gOat"])
     == draft_of(["mlk th got"], "3 orders and 2 vowels")
-  expect session.say(["send", each("undo", "undo sow corn", "change 1 milk the goat", "change")])
-    == "The year is over. Type second, clerk or quit."
+  expect say(edit session, [
+    "send",
+    each("undo", "undo sow corn", "change 1 milk the goat", "change"),
+  ]) == "The year is over. Type second, clerk or quit."
 }
 
 const undo_alone: Text =
   "Type undo alone to strike out the last order, or \"change 1\" for order 1."
 
 test "undo with more words neither writes an order nor strikes one out" {
-  answers = answers_to([
+  answers = answers_in_year(7, [
     "undo sow corn",
     "sow corn",
     "undo sow corn",
@@ -527,7 +550,7 @@ const is_blank: Text =
 const is_not_blank: Text = "Your letter isn't blank. Type send to post it."
 
 test "a blank page is posted by send blank, and not after a refusal or by a second send" {
-  answers = answers_to([
+  answers = answers_in_year(7, [
     "mend the gate?",
     "send",
     "send",
@@ -566,14 +589,16 @@ test "send with any other words is refused like a bad order" {
 }
 
 test "help tells of send blank, and that a game isn't saved" {
-  expect after(["help"]).contains("\n  quit      leave the game, which isn't saved\n")
-  expect after(["help"]).contains(
-    "\n  send      post the letter, and let a month go by (\"send blank\" if it's empty)\n"
-  )
+  expect Desk(1).answer("help").contains("\n  quit      leave the game, which isn't saved\n")
+  expect Desk(1)
+    .answer("help")
+    .contains(
+      "\n  send      post the letter, and let a month go by (\"send blank\" if it's empty)\n"
+    )
 }
 
 test "help tells of change, just under undo" {
-  expect after(["help"]).contains("""
+  expect Desk(1).answer("help").contains("""
       undo      strike out the last order
       change    rewrite one order, as in "change 2 mEnd the nets"
       words     list
@@ -582,7 +607,7 @@ test "help tells of change, just under undo" {
 
 test "Hobb shows his second-best reading, and why it lost" {
   // This year opens with the gate off its hinges.
-  expect after(["milk the goat, milk the gOat", "send", "second"]) == """
+  expect answers_in_year(1, ["milk the goat, milk the gOat", "send", "second"]).last() == """
       mlk th gt   best:    milk the goat  5 = sense 3 + season 2
                   second:  milk the gate  2 = mind 2
       mlk th got  best:    milk the goat  5 = sense 3 + season 2
@@ -592,15 +617,16 @@ test "Hobb shows his second-best reading, and why it lost" {
 
 test "the work that the heading calls for scores 2 for its verb" {
   var session = Desk(7)
-  for _ in 0..3 { _ = session.answer("send blank") }
-  expect session.say(["weed the corn, shear the sheep", "send", "second"]) == """
+  _ = skip_months(edit session, 3)
+  expect say(edit session, ["weed the corn, shear the sheep", "send", "second"]) == """
       wd th crn   best:    weed the corn    7 = sense 3 + season 4
                   second:  wed the crone    3 = sense 3
       shr th shp  best:    shear the sheep  9 = sense 3 + season 2 + mind 4
                   second:  shear the ship   8 = season 4 + mind 4
     """
 
-  expect session.say(["send blank", "send blank", "reap the corn", "send", "second"]) == """
+  _ = skip_months(edit session, 2)
+  expect say(edit session, ["reap the corn", "send", "second"]) == """
       rp th crn  best:    reap the corn   5 = sense 3 + season 2
                  second:  reap the acorn  4 = season 4
     """
@@ -608,29 +634,25 @@ test "the work that the heading calls for scores 2 for its verb" {
 
 test "asking for the second-best reading changes nothing" {
   var session = Desk(1)
-  _ = session.say(["milk the goat", "send", "sow beets"])
+  _ = say(edit session, ["milk the goat", "send", "sow beets"])
   before = session
-  _ = session.say(["second"])
+  _ = say(edit session, ["second"])
   expect session == before
 }
 
 test "the year ends after twelve letters" {
   var session = Desk(1)
-  for _ in 0..12 {
-    expect not session.game.is_over
-    _ = session.say(["send blank"])
-  }
-
-  expect session.say([each("send", "send blank", "milk the goat")])
+  _ = skip_months(edit session, 12)
+  expect say(edit session, [each("send", "send blank", "milk the goat")])
     == "The year is over. Type second, clerk or quit."
 }
 
 test "quit gives the year's number until rent day has shown it" {
   var session = Desk(12345)
   months = each(0, 1, 11, 12)
-  for _ in 0..months { _ = session.say(["milk the gOat", "send"]) }
+  for _ in 0..months { _ = say(edit session, ["milk the gOat", "send"]) }
   replay = if months < 12 { " That was year 12345, which --seed 12345 plays again." } else { "" }
-  expect session.say(["sow corn", "QUIT"]) == "You lay down your pen.{replay}"
+  expect say(edit session, ["sow corn", "QUIT"]) == "You lay down your pen.{replay}"
   expect session.is_closed
 }
 
@@ -656,7 +678,7 @@ const year_7_to_january: List<Text> = [
 
 test "February's heading warns of the new jobs, which can win or lose the farm" {
   var session = Desk(7), page = ""
-  for line in year_7_to_january { page = session.say([line, "send"]) }
+  for line in year_7_to_january { page = say(edit session, [line, "send"]) }
   expect heading_of(page) == """
     === February, in winter. Purse 154s, rent 150s ===
     This is your last letter. Each job still open after it, old or new, costs 3s.
@@ -669,11 +691,11 @@ test "February's heading warns of the new jobs, which can win or lose the farm" 
   )
 
   _ = session.answer(last_letter)
-  expect heading_of(session.answer(session.send_command())).starts_with("=== Rent day. {ending}")
+  expect heading_of(session.answer(send_command(session))).starts_with("=== Rent day. {ending}")
 }
 
 test "help says that February's new jobs have only one letter" {
-  expect answers_to(["help"])[0].split_text("\n\n").last() == """
+  expect Desk(7).answer("help").split_text("\n\n").last() == """
     Each job that he marks with * earns 5s, or costs 3s if it waits out two letters.
     No job can wait past February, so that month's new jobs have only one letter.
     A crop is sown (1s), reaped and sold (9s, with 6s more if it was weeded and 3s
@@ -685,7 +707,7 @@ test "help says that February's new jobs have only one letter" {
 
 test "a sale takes a later job away, and help ends by saying so" {
   (line, has_job) = each(("milk the gOat", true), ("sell the gOat", false))
-  answers = answers_to([line, "send", "clerk", "help"])
+  answers = answers_in_year(7, [line, "send", "clerk", "help"])
   expect answers[2].contains("* The goat is about to kid") == has_job
   expect answers[3].ends_with("""
     Beasts cost 6s and gear 4s, and they sell for half. While one is sold, any job
@@ -694,7 +716,7 @@ test "a sale takes a later job away, and help ends by saying so" {
 }
 
 test "help tells of lists, and of how they score" {
-  help = after(["help"])
+  help = Desk(1).answer("help")
   expect help.cut_text("\n\n").0.ends_with("""
     arrives as "mlk th got". Y is a consonant.
     One verb can take a list: "sow beets, beans and corn". Hobb reads the verb once,
@@ -705,9 +727,8 @@ test "help tells of lists, and of how they score" {
 }
 
 test "February's warning follows the clerk, and isn't repeated over the draft" {
-  var session = Desk(4, has_clerk: true), page = ""
-  for _ in 0..11 { page = session.answer("send blank") }
-  expect page.ends_with("""
+  var session = Desk(4, has_clerk: true)
+  expect skip_months(edit session, 11).ends_with("""
       P.S. I am sure the barn has moved a little to the left.
 
     === February, in winter. Purse -50s, rent 150s ===
@@ -724,7 +745,7 @@ test "February's warning follows the clerk, and isn't repeated over the draft" {
 
 // How many letters a player who has read `help` expects to have, for a job that's new this month.
 fn letters_promised(month: Month) -> Int {
-  help = after(["help"])
+  help = Desk(1).answer("help")
   expect help.contains("costs 3s if it waits out two letters")
   if help.contains("past {month.title}, so that month's new jobs have only one letter") {
     1
@@ -737,7 +758,7 @@ fn letters_promised(month: Month) -> Int {
 fn is_called_off(job: Job, state: Game) -> Bool {
   promise =
     "While one is sold, any job\nfor it goes away or never turns up, with no reward or penalty."
-  state.farm.has_sold(job.deed.thing) and after(["help"]).contains(promise)
+  state.farm.has_sold(job.deed.thing) and Desk(1).answer("help").contains(promise)
 }
 
 test "in any year, a job turns up, goes away or costs 3s just when help says that it will" (
@@ -758,7 +779,7 @@ test "in any year, a job turns up, goes away or costs 3s just when help says tha
     }
 
     before = session.game.farm.purse
-    _ = session.answer(session.send_command())
+    _ = session.answer(send_command(session))
 
     // What his readings earned or cost is their own affair. Any other loss has to be a job's.
     Report { readings, outcomes, .. } = session.game.report
@@ -787,7 +808,7 @@ test "in any year, a heading warns just when the next letter is the last" (
   var session = Desk(seed, has_clerk), rng = random.new(seed)
   var page = session.greeting()
   while not session.game.is_over {
-    _ = session.fill_letter(edit rng)
+    _ = fill_letter(edit session, edit rng)
     next_page = session.answer("send")
     expect page.count(warning) == Int(session.game.is_over)
     expect (heading_of(page).lines()[1] == warning) == session.game.is_over
@@ -812,20 +833,20 @@ test "any bytes after a change's number are taken as they would be on a line" (l
 }
 
 test "the clerk restores Hobb's vowels, on request or always" {
-  expect after(["milk the gOat", "send"])
-    .contains("\n  mlkd th gt, nd sld wht sh dd nt kck vr. (+2s)\n")
-  expect after(["milk the gOat", "send", "clerk"]).contains("\n  I milked the goat, and sold")
+  answers = answers_in_year(1, ["milk the gOat", "send", "clerk"])
+  expect answers[1].contains("\n  mlkd th gt, nd sld wht sh dd nt kck vr. (+2s)\n")
+  expect answers[2].contains("\n  I milked the goat, and sold")
   expect not Desk(1).greeting().contains("Dear Employer")
   expect Desk(1, has_clerk: true).greeting().contains("Dear Employer")
 }
 
 test "a word is looked up as it would reach the page" {
-  expect after(["words goat"]).contains("gate")
-  expect after(["Words gOat"]) == "\"got\" could be:\n  goat  spring  beast"
+  expect Desk(1).answer("words goat").contains("gate")
+  expect Desk(1).answer("Words gOat") == "\"got\" could be:\n  goat  spring  beast"
 }
 
 test "the verbs for seasonal work are looked up with their seasons" {
-  expect answers_to(["words sow weed shear reap"])[0] == """
+  expect Desk(7).answer("words sow weed shear reap") == """
     "sw" could be:
       saw  autumn  verb, makes sense with: building
       sew  winter  verb, makes sense with: gear
@@ -843,23 +864,24 @@ test "the verbs for seasonal work are looked up with their seasons" {
 }
 
 test "a stop or an \"a\" doesn't keep a word from being looked up" {
-  expect after([each("words goat, beet", "words a goat; a beet.")]) == after(["words goat beet"])
+  expect Desk(1).answer(each("words goat, beet", "words a goat; a beet."))
+    == Desk(1).answer("words goat beet")
 }
 
 test "an and is looked up like any other word" {
-  expect after(["words goat and beet"])
+  expect Desk(1).answer("words goat and beet")
     == ["gt", "nd", "bt"].map(marks => reference.look_up(marks)).join("\n")
 }
 
 test "asking about nothing that reaches the page lists all his words" {
-  expect after([each("words", "words a", "words ,", "WORDS . a!")]) == reference.dictionary()
+  expect Desk(1).answer(each("words", "words a", "words ,", "WORDS . a!")) == reference.dictionary()
 }
 
 test "any line's words are looked up just as they would stand in a letter" (seed: Int) {
   var rng = random.new(seed)
   line = model.draw_line(edit rng)
   on_the_page = model.orders_on(line).join(" ").replace(",", "")
-  expect after(["words {line}"])
+  expect Desk(1).answer("words {line}")
     == on_the_page.words().map(marks => reference.look_up(marks)).join("\n")
 }
 
@@ -901,7 +923,7 @@ test "what was meant leaves no trace in a year of full letters, capitals, refusa
       if rng.below(4) == 0 { expect first.answer("undo") == second.answer("undo") }
     }
 
-    for command in ["", first.send_command(), "second", "farm", "clerk"] {
+    for command in ["", send_command(first), "second", "farm", "clerk"] {
       expect first.answer(command) == second.answer(command)
     }
 
@@ -919,15 +941,17 @@ test "each kind of refusal speaks only of the marks" {
     ("sow corn,sow corn,sow corn,sow corn,sow corn", "sw crn,sw crn,sw crn,sw crn,saw crane"),
   )
 
-  expect after([meant]).starts_with("Not written")
-  expect after([meant]) == after([other])
+  expect Desk(1).answer(meant).starts_with("Not written")
+  expect Desk(1).answer(meant) == Desk(1).answer(other)
 }
 
 test "what's looked up, refused or struck out never reaches Hobb" {
   var frank = Desk(1), discreet = Desk(1)
-  _ = frank.say(["words gAte", "mEnd thE gAtE", "mEnd the gAtE", "undo", "farm", "help", "words"])
+  _ = say(edit frank, [
+    "words gAte", "mEnd thE gAtE", "mEnd the gAtE", "undo", "farm", "help", "words",
+  ])
   expect frank == discreet
-  expect frank.say(["mend the gate", "send"]) == discreet.say(["mnd th gt", "send"])
+  expect say(edit frank, ["mend the gate", "send"]) == say(edit discreet, ["mnd th gt", "send"])
 }
 
 test "no order is taken for a command, however its verb is spelled" {
@@ -951,7 +975,7 @@ fn in_any_case(words: Str, edit rng: random.Rng) -> Text {
 test "no line that begins with a command in help, other than change, adds to the letter" (
   seed: Int,
 ) {
-  rows = after(["help"]).split_text("\n\n")[1].lines().map(row => copy row.words().list()[0])
+  rows = Desk(1).answer("help").split_text("\n\n")[1].lines().map(row => copy row.words().list()[0])
   expect rows.has("undo")
 
   var start = Desk(seed), rng = random.new(seed)
@@ -984,19 +1008,6 @@ fn with_reasons(one: Scored) -> Text {
   if one.sentence.in_full == 0 { text } else { "{text}, {one.sentence.in_full} spelled out" }
 }
 
-// Types at least one good order among other lines, and returns the orders that the model accepts.
-fn Desk.fill_letter(edit self, edit rng: random.Rng) -> List<Text> {
-  var orders = List<Text>()
-  while orders.is_empty() or rng.below(6) > 0 {
-    line = model.draw_line(edit rng)
-    _ = @answer(line)
-    longer = orders + model.orders_on(line)
-    if model.is_good_letter(longer) { orders = longer }
-  }
-
-  orders
-}
-
 test "all year, the printed readings and scores are the model's" (seed: Int) {
   var session = Desk(seed), rng = random.new(seed)
   var fancies = List<Topic?>(), handled = List<Topic>()
@@ -1013,7 +1024,7 @@ test "all year, the printed readings and scores are the model's" (seed: Int) {
     expect session.game.steward == reader
 
     var first_page: List<Text> = ["Hobb reads:"], second_page = List<Text>()
-    for marks in session.fill_letter(edit rng) {
+    for marks in fill_letter(edit session, edit rng) {
       (best, second) = model.top_two(reader, marks)
       first_page.push("{marks} -> {best.sentence.text}")
       second_page.push("{marks} best: {with_reasons(best)}")
@@ -1022,33 +1033,33 @@ test "all year, the printed readings and scores are the model's" (seed: Int) {
     }
 
     expect unpadded(session.answer("send").cut_text("\n\n").0) == first_page
-    if rng.below(2) == 0 { _ = session.say(["milk the gOat", "second", "undo"]) }
+    if rng.below(2) == 0 { _ = say(edit session, ["milk the gOat", "second", "undo"]) }
     expect unpadded(session.answer("second")) == second_page
   }
 }
 
 // Types a change of any number, checks it against the model, and keeps the model's page up to date.
-fn Desk.try_a_change(edit self, edit page: List<Text>, edit rng: random.Rng) {
+fn try_a_change(edit session: Desk, edit page: List<Text>, edit rng: random.Rng) {
   number = rng.below(6)
   line = if rng.below(8) == 0 { "" } else { model.draw_line(edit rng) }
   command = ["change ", "CHANGE  ", " chAnge\t"][rng.below(3)]
-  before = self
-  answer = @answer("{command}{number} {line}")
+  before = session
+  answer = session.answer("{command}{number} {line}")
   if not 1 <= number <= page.size {
-    expect answer == say_which and self == before
+    expect answer == say_which and session == before
     return
   }
 
   (above, below) = (copy page[..number - 1], copy page[number..])
   if model.first_fault(above + below + model.orders_on(line)) is some(fault) {
-    expect self == before
+    expect session == before
     expect_refusal(answer, fault, line, page, number)
   } else {
     page = above + model.orders_on(line) + below
-    expect answer == @answer("")
+    expect answer == session.answer("")
   }
 
-  expect @draft.orders.map(order => order.text()) == page
+  expect session.draft.orders.map(order => order.text()) == page
 }
 
 // All the vowels that a refusal says the player has. The number of an order isn't one of them.
@@ -1061,7 +1072,7 @@ test "the vowels that a refusal says I have are just as many as the line may use
   // The same order, with from no vowels to four.
   lines = ["mend the boat", "mEnd the boat", "mEnd the bOat", "mEnd the bOAt", "mEnd thE bOAt"]
   var start = Desk(seed), rng = random.new(seed)
-  page = start.fill_letter(edit rng)
+  page = fill_letter(edit start, edit rng)
   var openings = List.filled_by(page.size, at => "change {at + 1} ")
   if start.draft.orders_left() > 0 { openings.push("") }
 
@@ -1077,12 +1088,12 @@ test "the vowels that a refusal says I have are just as many as the line may use
 test "all year, changes are the model's, and a changed letter is like one written so" (seed: Int) {
   var fickle = Desk(seed), steady = Desk(seed), rng = random.new(seed)
   for _ in 0..12 {
-    var page = fickle.fill_letter(edit rng)
-    for _ in 0..6 { fickle.try_a_change(edit page, edit rng) }
+    var page = fill_letter(edit fickle, edit rng)
+    for _ in 0..6 { try_a_change(edit fickle, edit page, edit rng) }
 
     // In capitals, the marks reach the page just as they are.
     for marks in page { _ = steady.answer(marks.upper_ascii()) }
-    for command in ["", fickle.send_command(), "second", "farm"] {
+    for command in ["", send_command(fickle), "second", "farm"] {
       expect fickle.answer(command) == steady.answer(command)
     }
 
@@ -1092,8 +1103,9 @@ test "all year, changes are the model's, and a changed letter is like one writte
 
 test "there's no second-best reading of a draft, or of an earlier letter than the last" {
   nothing_in_hand = "Hobb has no orders of yours in hand. Send him some first."
-  expect after(["milk the goat", "second"]) == nothing_in_hand
-  expect after(["milk the goat", "send", "send blank", "second"]) == nothing_in_hand
+  expect answers_in_year(1, ["milk the goat", "second"]).last() == nothing_in_hand
+  expect answers_in_year(1, ["milk the goat", "send", "send blank", "second"]).last()
+    == nothing_in_hand
 }
 
 fn without_vowels_or_spaces(page: Str) -> List<u8> {
@@ -1111,6 +1123,6 @@ test "all year, his printed letter has the clerk's consonants and at most three 
     expect model.count_vowels(written) <= 3
     expect without_vowels_or_spaces(written)
       == without_vowels_or_spaces(read_out.trim_prefix("Your clerk reads it out:"))
-    if month < 12 { _ = session.fill_letter(edit rng) }
+    if month < 12 { _ = fill_letter(edit session, edit rng) }
   }
 }
