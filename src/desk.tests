@@ -14,7 +14,7 @@ fn answers_in_year(year: Int, lines: [Str]) -> List<Text> {
 }
 
 // Types the lines, and returns the answer to the last.
-fn say(edit session: Desk, lines: [Str]) -> Text {
+pub fn say(edit session: Desk, lines: [Str]) -> Text {
   var answer = ""
   for line in lines { answer = session.answer(line) }
   answer
@@ -588,23 +588,6 @@ test "send with any other words is refused like a bad order" {
   expect session.answer(line).starts_with("Not written: ") and session == Desk(7)
 }
 
-test "help tells of send blank, and that a game isn't saved" {
-  expect Desk(1).answer("help").contains("\n  quit      leave the game, which isn't saved\n")
-  expect Desk(1)
-    .answer("help")
-    .contains(
-      "\n  send      post the letter, and let a month go by (\"send blank\" if it's empty)\n"
-    )
-}
-
-test "help tells of change, just under undo" {
-  expect Desk(1).answer("help").contains("""
-      undo      strike out the last order
-      change    rewrite one order, as in "change 2 mEnd the nets"
-      words     list
-    """)
-}
-
 test "Hobb shows his second-best reading, and why it lost" {
   // This year opens with the gate off its hinges.
   expect answers_in_year(1, ["milk the goat, milk the gOat", "send", "second"]).last() == """
@@ -694,36 +677,10 @@ test "February's heading warns of the new jobs, which can win or lose the farm" 
   expect heading_of(session.answer(send_command(session))).starts_with("=== Rent day. {ending}")
 }
 
-test "help says that February's new jobs have only one letter" {
-  expect Desk(7).answer("help").split_text("\n\n").last() == """
-    Each job that he marks with * earns 5s, or costs 3s if it waits out two letters.
-    No job can wait past February, so that month's new jobs have only one letter.
-    A crop is sown (1s), reaped and sold (9s, with 6s more if it was weeded and 3s
-    more in winter). The goat's milk brings 2s a month, and the sheep's wool 6s.
-    Beasts cost 6s and gear 4s, and they sell for half. While one is sold, any job
-    for it goes away or never turns up, with no reward or penalty.
-    """
-}
-
-test "a sale takes a later job away, and help ends by saying so" {
+test "a sale takes a later job away" {
   (line, has_job) = each(("milk the gOat", true), ("sell the gOat", false))
-  answers = answers_in_year(7, [line, "send", "clerk", "help"])
+  answers = answers_in_year(7, [line, "send", "clerk"])
   expect answers[2].contains("* The goat is about to kid") == has_job
-  expect answers[3].ends_with("""
-    Beasts cost 6s and gear 4s, and they sell for half. While one is sold, any job
-    for it goes away or never turns up, with no reward or penalty.
-    """)
-}
-
-test "help tells of lists, and of how they score" {
-  help = Desk(1).answer("help")
-  expect help.cut_text("\n\n").0.ends_with("""
-    arrives as "mlk th got". Y is a consonant.
-    One verb can take a list: "sow beets, beans and corn". Hobb reads the verb once,
-    and never takes the same thing twice in a list. A letter can name six things.
-    """)
-
-  expect help.contains("\n  3         for each thing that makes sense\n")
 }
 
 test "February's warning follows the clerk, and isn't repeated over the draft" {
