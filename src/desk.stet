@@ -8,9 +8,9 @@ import ./reply { Reply }
 import ./script
 
 pub type Desk {
-  game: Game,
+  pub readonly game: Game,
   has_clerk: Bool,  // He reads out each of the steward's letters without being asked.
-  draft: Letter = Letter(),
+  pub readonly draft: Letter = Letter(),
   pub readonly is_closed: Bool = false,
 }
 

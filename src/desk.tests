@@ -8,7 +8,7 @@ import ./model { Scored }
 import ./steward { Circumstances, Topic }
 
 // Starts that year, types the lines, and returns every answer.
-fn answers_in_year(year: Int, lines: [Str]) -> List<Text> {
+pub fn answers_in_year(year: Int, lines: [Str]) -> List<Text> {
   var session = Desk(year)
   lines.map(line => session.answer(line))
 }
@@ -26,7 +26,7 @@ fn send_command(session: Desk) -> Text {
 }
 
 // Posts a blank page for each month, and returns the answer to the last.
-fn skip_months(edit session: Desk, months: Int) -> Text {
+pub fn skip_months(edit session: Desk, months: Int) -> Text {
   var answer = ""
   for _ in 0..months {
     expect not session.game.is_over
@@ -49,8 +49,10 @@ fn fill_letter(edit session: Desk, edit rng: random.Rng) -> List<Text> {
   orders
 }
 
+pub const year_is_over: Text = "The year is over. Type second, clerk or quit."
+
 // The draft, as it's shown with these orders and with so much left.
-fn draft_of(orders: [Str], left: Str) -> Text {
+pub fn draft_of(orders: [Str], left: Str) -> Text {
   var page = ""
   for at, order in orders { page.add("  {at + 1}. {order}\n") }
   "{page}{left} left. Type send to post the letter."
@@ -96,7 +98,6 @@ test "a refusal says what's wrong" {
     == "Not written: an order is a verb and a thing, as in \"mend the boat, sow beets\"."
   expect Desk(1).answer("MILK THE GOAT")
     == "Not written: that takes 4 capital vowels, and you have 3 left."
-  expect Desk(1).answer("undo") == "There's nothing to strike out."
 }
 
 test "a refusal counts the whole line's vowels, and the line costs none" {
@@ -503,89 +504,12 @@ test "a refused change speaks only of the order that it named, and only if that 
   ]
 }
 
-test "February's letter can be changed, and after it a change is answered like undo" {
+test "February's letter can be changed, and after it there's nothing to change" {
   var session = Desk(7)
   _ = skip_months(edit session, 11)
   expect say(edit session, ["milk the goat", "change 1 milk the gOat"])
     == draft_of(["mlk th got"], "3 orders and 2 vowels")
-  expect say(edit session, [
-    "send",
-    each("undo", "undo sow corn", "change 1 milk the goat", "change"),
-  ]) == "The year is over. Type second, clerk or quit."
-}
-
-const undo_alone: Text =
-  "Type undo alone to strike out the last order, or \"change 1\" for order 1."
-
-test "undo with more words neither writes an order nor strikes one out" {
-  answers = answers_in_year(7, [
-    "undo sow corn",
-    "sow corn",
-    "undo sow corn",
-    "UNDO  milk the gOat",
-    "undo 1",
-    "",
-    "and milk the goat",
-    "undo",
-    "send",
-  ])
-  corn = draft_of(["sw crn"], "3 orders and 3 vowels")
-  expect answers[..8] == [
-    undo_alone,
-    corn,
-    undo_alone,
-    undo_alone,
-    undo_alone,
-    corn,
-    draft_of(["sw crn", "nd mlk th gt"], "2 orders and 3 vowels"),
-    corn,
-  ]
-
-  expect answers[8].starts_with("Hobb reads:\n  sw crn  ->  sow corn\n\n")
-}
-
-const is_blank: Text =
-  "Your letter is blank. Write an order, or type \"send blank\" to skip a month."
-
-const is_not_blank: Text = "Your letter isn't blank. Type send to post it."
-
-test "a blank page is posted by send blank, and not after a refusal or by a second send" {
-  answers = answers_in_year(7, [
-    "mend the gate?",
-    "send",
-    "send",
-    "mEnd the gate, mEnd the nets",
-    "send blank",
-    "send",
-    "send",
-    "second",
-    "SEND  Blank",
-    "second",
-  ])
-  expect answers[1..3] == [is_blank, is_blank]
-  expect answers[4] == is_not_blank
-  expect answers[5].contains("=== April, in spring. Purse 20s")
-  expect answers[6] == is_blank
-  expect answers[7].starts_with("  mend th gt   best:    mend the gate ")
-  expect answers[8].starts_with("Hobb holds your blank page up to the light.\n\nHobb writes:")
-  expect answers[8].contains("=== May, in spring. Purse 20s")
-  expect answers[9] == "Hobb has no orders of yours in hand. Send him some first."
-}
-
-test "a letter is blank once its orders are struck out, and the wrong send changes nothing" {
-  var session = Desk(7)
-  _ = session.answer("mEnd the gate")
-  written = session
-  expect session.answer(each("send blank", " Send\tBLANK ")) == is_not_blank and session == written
-
-  _ = session.answer(each("undo", "change 1"))
-  expect session.answer(each("send", " SEND ")) == is_blank and session == Desk(7)
-}
-
-test "send with any other words is refused like a bad order" {
-  var session = Desk(7)
-  line = each("send blank page", "send blank.", "send blnk", "send corn", "blank")
-  expect session.answer(line).starts_with("Not written: ") and session == Desk(7)
+  expect say(edit session, ["send", each("change 1 milk the goat", "change")]) == year_is_over
 }
 
 test "Hobb shows his second-best reading, and why it lost" {
@@ -621,22 +545,6 @@ test "asking for the second-best reading changes nothing" {
   before = session
   _ = say(edit session, ["second"])
   expect session == before
-}
-
-test "the year ends after twelve letters" {
-  var session = Desk(1)
-  _ = skip_months(edit session, 12)
-  expect say(edit session, [each("send", "send blank", "milk the goat")])
-    == "The year is over. Type second, clerk or quit."
-}
-
-test "quit gives the year's number until rent day has shown it" {
-  var session = Desk(12345)
-  months = each(0, 1, 11, 12)
-  for _ in 0..months { _ = say(edit session, ["milk the gOat", "send"]) }
-  replay = if months < 12 { " That was year 12345, which --seed 12345 plays again." } else { "" }
-  expect say(edit session, ["sow corn", "QUIT"]) == "You lay down your pen.{replay}"
-  expect session.is_closed
 }
 
 // What follows Hobb's letter: the month ahead, or rent day.
