@@ -18,7 +18,8 @@ test "each line is answered as it's typed" with scenarios {
 test "the game ends with its input, and refuses an unknown option" with scenarios {
   with_game(() => {
     expect run_command("", input: "send").exit_code == 0
-    expect run_command("--vowels").exit_code == 2
+    refused = run_command("--vowels")
+    expect refused.exit_code == 2 and refused.stdout == "" and refused.stderr.contains("--vowels")
   })
 }
 

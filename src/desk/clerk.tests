@@ -29,3 +29,14 @@ test "all year, his printed letter has the clerk's consonants and at most three 
     if month < 12 { _ = fill_letter(edit session, edit rng) }
   }
 }
+
+test "a letter has no postscript when Hobb has no fancy" {
+  expect Desk(17).greeting().contains("\n  Yr fthfl srvnt, Hbb\n\n=== March")
+  expect Desk(17).answer("clerk") == """
+    Your clerk reads it out:
+      Dear Employer,
+      * The goat is about to kid, and somebody should mind her.
+      * The gate is off its hinges. Shall I mend it?
+      Your faithful servant, Hobb
+    """
+}

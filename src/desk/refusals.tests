@@ -9,6 +9,10 @@ test "a refusal says what's wrong" {
     == "Not written: Hobb knows no verb like \"tckl\". Type words for a list."
   expect Desk(1).answer("milk the zebra")
     == "Not written: Hobb knows no thing like \"zbr\". Type words for a list."
+  expect Desk(1).answer("milk the \u{1b}[1mgoat")
+    == "Not written: Hobb knows no thing like \"\u{fffd}[1mgt\". Type words for a list."
+  expect Desk(1).answer("send blank page")
+    == "Not written: Hobb knows no verb like \"snd\". Type words for a list."
   expect Desk(1).answer("milk old goat")
     == "Not written: before \"gt\", Hobb can make nothing of \"ld\"."
   expect Desk(1).answer("milk")

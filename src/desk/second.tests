@@ -15,6 +15,23 @@ test "Hobb shows his second-best reading, and why it lost" {
     """
 }
 
+test "a word that's spelled out outranks any score, unless its small word disagrees" {
+  answers = answers_in_year(7, [
+    "sell the bAt", "sell some bAt", "mEnd the boat", "ride one mule", "send", "second",
+  ])
+  expect answers[4].contains("=== April, in spring. Purse 9s")
+  expect answers[5] == """
+      sll th bat  best:    sell the bat    0, 1 spelled out
+                  second:  sell the bait   5 = sense 3 + season 2
+      sll sm bat  best:    sell some bait  5 = sense 3 + season 2
+                  second:  (none)
+      mend th bt  best:    mend the boat   3 = sense 3, 1 spelled out
+                  second:  mend the boot   3 = sense 3, 1 spelled out
+      rd n ml     best:    ride one mule   3 = sense 3
+                  second:  raid one mole   2 = season 2
+    """
+}
+
 test "the work that the heading calls for scores 2 for its verb" {
   var session = Desk(7)
   _ = skip_months(edit session, 3)
@@ -42,6 +59,7 @@ test "asking for the second-best reading changes nothing" {
 
 test "there's no second-best reading of a draft, or of an earlier letter than the last" {
   nothing_in_hand = "Hobb has no orders of yours in hand. Send him some first."
+  expect Desk(17).answer("second") == nothing_in_hand
   expect answers_in_year(1, ["milk the goat", "second"]).last() == nothing_in_hand
   expect answers_in_year(1, ["milk the goat", "send", "send blank", "second"]).last()
     == nothing_in_hand

@@ -35,6 +35,31 @@ test "undo with more words neither writes an order nor strikes one out" {
   expect answers[8].starts_with("Hobb reads:\n  sw crn  ->  sow corn\n\n")
 }
 
+test "undo is a command only as a line's first word, or after a space that doesn't show" {
+  answers = answers_in_year(7, [
+    "sow corn",
+    "undo, sow corn",
+    "\u{a0} undo sow corn",
+    "\u{200b} undo",
+    ". undo sow beets",
+    "change 1 undo sow leeks",
+    "send",
+  ])
+  expect answers[1..6] == [
+    "Not written: an order is a verb and a thing, as in \"mend the boat, sow beets\".",
+    undo_alone,
+    undo_alone,
+    draft_of(["sw crn", "nd sw bts"], "2 orders and 3 vowels"),
+    draft_of(["nd sw lks", "nd sw bts"], "2 orders and 3 vowels"),
+  ]
+
+  expect answers[6].starts_with("""
+    Hobb reads:
+      nd sw lks  ->  and sow leeks
+      nd sw bts  ->  and sow beets
+    """)
+}
+
 test "once the year is over, undo only says so" {
   var session = Desk(7)
   _ = skip_months(edit session, 11)

@@ -9,6 +9,18 @@ test "a word is looked up as it would reach the page" {
   expect Desk(1).answer("Words gOat") == "\"got\" could be:\n  goat  spring  beast"
 }
 
+test "each word asked about gets its look-alikes, or is said to have none" {
+  expect Desk(7).answer("words a boat; zebra") == """
+    "bt" could be:
+      bait  spring     goods
+      bat   no season  pest
+      beet  autumn     crop
+      boat  summer     gear
+      boot  winter     gear
+    Hobb knows no verb or thing like "zbr".
+    """
+}
+
 test "the verbs for seasonal work are looked up with their seasons" {
   expect Desk(7).answer("words sow weed shear reap") == """
     "sw" could be:
@@ -35,6 +47,22 @@ test "a stop or an \"a\" doesn't keep a word from being looked up" {
 test "an and is looked up like any other word" {
   expect Desk(1).answer("words goat and beet")
     == ["gt", "nd", "bt"].map(marks => reference.look_up(marks)).join("\n")
+}
+
+test "words alone lists all his words, with the look-alikes together" {
+  expect Desk(7).answer("words") == """
+      Verbs: buy/obey, feed, grate/greet, mend/mind, milk, paint/punt,
+        raid/read/ride, reap/rope, saw/sew/sow, sell, share/shear, shoe/shoo,
+        wed/weed.
+      Things, most of which have plurals too: ball/bell/bill/bull,
+        bean/bone/bun, barn/baron/bran, bait/bat/beet/boat/boot,
+        acorn/corn/crane/crone, cart/curate, cat/coat, dock/duck, gate/goat,
+        hare/heir, hearse/horse, elk/lake/leek, mail/meal/mole/mule, nun/onion,
+        ant/aunt/net, page/pig/pug, sheep/ship/shop, wall/well.
+      Before a thing you may put: the, my, our, this, that, these, one, some. It
+        has to agree, so "some" can't be one mule.
+      For seasons and sense, ask about a word, as in "words boat".
+    """
 }
 
 test "asking about nothing that reaches the page lists all his words" {

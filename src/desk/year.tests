@@ -1,6 +1,6 @@
 // The course of a year: its jobs, February's warning and rent day.
 import random
-import ../desk { Desk, answers_in_year, fill_letter, say, send_command, skip_months }
+import ../desk { Desk, answers_in_year, fill_letter, say, send_command, skip_months, year_is_over }
 import ../game { Game, Month, Report }
 import ../helpers { deeds_in }
 import ../jobs { Job }
@@ -139,4 +139,40 @@ test "in any year, a heading warns just when the next letter is the last" (
   }
 
   expect not page.contains(warning)
+}
+
+// Every job of year 7, all five crops, the wool and most months' milk.
+const year_7_in_full: List<List<Text>> = [
+  ["mEnd the gate and the net", "sow the beans and the beets and the corn and the leeks"],
+  ["mind the goat", "shoo the hare", "sow the onions", "milk the goat"],
+  ["greet the curate", "share the bun", "milk the goat"],
+  ["mEnd the boat", "rope the bUll", "weed the beans and the bEets and the corn and the leeks"],
+  ["mEnd the well", "pAint the cart", "weed the Onions", "shear the sheep"],
+  ["pAint the barn", "shoo the bat", "milk the goat"],
+  ["greet the baron", "read the bill", "reap the beans and the bEets and the corn and the leeks"],
+  ["shoo the Elk", "mend the wall", "reap the onions", "milk the goat"],
+  ["mend the dock", "feed the pig", "milk the goat"],
+  ["sEw the coat", "mend the boot", "sell the bEans and the bEets and the leeks and the onions"],
+  ["feed the crone and the duck", "sell the cOrn", "milk the goat"],
+  ["bUy the bran", "feed the nun", "milk the goat"],
+]
+
+test "a year that's played well ends in triumph" {
+  var session = Desk(7), page = "", purses = List<Int>()
+  for lines in year_7_in_full {
+    for line in lines { _ = session.answer(line) }
+    page = session.answer("send")
+    purses.push(session.game.farm.purse)
+  }
+
+  expect purses == [16, 27, 39, 49, 65, 77, 87, 99, 111, 193, 223, 235]
+  expect heading_of(page) == """
+    === Rent day. Purse 235s, rent 150s ===
+      The rent is paid, with a fortune to spare. You write to Hobb that he shall
+        have a "rs". He wears the rose to church, and you keep the raise.
+    That was year 7, which --seed 7 plays again. Type second, clerk or quit.
+    """
+
+  expect session.answer("farm").starts_with("  Purse: 235s.\n")
+  expect session.answer("") == year_is_over
 }
