@@ -38,6 +38,14 @@ type Command =
 fn command_in(typed: [u8]) -> Command? {
   line = typed.utf8_lossy().lower_ascii()
   words = line.words().list()
+
+  // On the page "undo" would be an "and", so no line that looks as if it begins with it may get
+  // there. A pasted line can begin with a no-break or zero-width space, which `words` takes for a
+  // word though the player can't see it.
+  if words.first_where(word => not word.is_blank()) == "undo" {
+    return if words.size == 1 { :undo } else { :undo_with_more }
+  }
+
   match words {
     ["quit"] => :quit
     ["help"] | ["?"] => :help
@@ -46,12 +54,9 @@ fn command_in(typed: [u8]) -> Command? {
     ["clerk"] => :clerk
     ["second"] => :second
     [] => :show_draft
-    ["undo"] => :undo
     ["change", ..] => :change
     ["send"] => :send
     ["send", "blank"] => :send_blank
-    // On the page, "undo" would be an "and", and could begin an order even after an unseen word.
-    _ if words.first_where(word => not word.is_blank()) == "undo" => :undo_with_more
     else => none
   }
 }
@@ -137,10 +142,10 @@ pub fn Desk.answer(edit self, typed: [u8]) -> Text {
     :farm => reference.ledger(@game)
     :clerk => @clerk()
     :second => pages.second_readings(@game.report.readings)
-    _ if @game.is_over => "The year is over. {pages.after_the_end}"
+    _ if @game.is_over => pages.year_is_over
     :show_draft => pages.draft(@draft)
     :undo => {
-      if @draft.strike() is none { return "There's nothing to strike out." }
+      if @draft.strike() is none { return pages.nothing_to_strike }
       pages.draft(@draft)
     }
     :undo_with_more => pages.undo_alone

@@ -81,7 +81,9 @@ fn how_to_replay(seed: Int) -> Text { "That was year {seed}, which --seed {seed}
 const last_letter_warning: Text =
   "This is your last letter. Each job still open after it, old or new, costs {jobs.penalty}s."
 
-pub const after_the_end: Text = "Type second, clerk or quit."
+const after_the_end: Text = "Type second, clerk or quit."
+
+pub const year_is_over: Text = "The year is over. {after_the_end}"
 
 table almanac(season: Season) -> Str {
   :spring => "Time to sow beets, beans, corn, leeks and onions. Your orders?"
@@ -130,6 +132,8 @@ pub const letter_is_blank: Text =
   "Your letter is blank. Write an order, or type \"send blank\" to skip a month."
 
 pub const letter_is_not_blank: Text = "Your letter isn't blank. Type send to post it."
+
+pub const nothing_to_strike: Text = "There's nothing to strike out."
 
 pub const undo_alone: Text =
   "Type undo alone to strike out the last order, or \"change 1\" for order 1."
