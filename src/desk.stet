@@ -36,6 +36,10 @@ type Command =
 
 // Any line that isn't a command is meant for the letter.
 fn command_in(typed: [u8]) -> Command? {
+  claim if words_of(typed).first() == "undo" {
+    result == if words_of(typed).size == 1 { :undo } else { :undo_with_more }
+  }
+
   line = typed.utf8_lossy().lower_ascii()
   words = line.words().list()
 
@@ -82,41 +86,31 @@ fn change_in(typed: [u8], order_count: Size) -> Change? {
 
 pub fn Desk.answer(edit self, typed: [u8]) -> Text {
   spec command = command_in(typed)
+  spec words = words_of(typed)
   spec is_posted = not old @game.is_over
     and command == if old @draft.orders.is_empty() { :send_blank } else { :send }
 
-  // Only a letter that's sent can reach the steward.
+  // Only a letter that's posted can reach the steward.
   claim if not is_posted { identical(@game, old @game) }
-  claim if command is :send | :send_blank and not is_posted { identical(self, old self) }
 
-  // No month goes by on a blank page unless the player has asked for just that.
-  claim if old @draft.orders.is_empty() and not is_send_blank(words_of(typed)) {
-    identical(@game, old @game)
-  }
+  // Only orders, `undo`, `change` and `send` can alter the draft.
+  claim if command is not none | :undo | :change | :send { @draft.orders == old @draft.orders }
 
-  claim if command == :second {
-    identical(self, old self) and result == pages.second_readings(@game.report.readings)
-  }
-
+  // A line of orders is written whole, or not at all.
   claim if command is none and not old @game.is_over {
     letter.is_written(@draft, old @draft, typed)
   }
 
-  claim if command is not none | :undo | :change | :send { @draft.orders == old @draft.orders }
-  claim if command == :undo and not old @game.is_over {
-    @draft.orders == (old @draft.orders)[..max(old @draft.orders.size - 1, 0)]
+  // `undo` alone strikes out the last order. With more words, or after rent day, it does nothing.
+  claim if command == :undo or words.first() == "undo" {
+    if words.size == 1 and not old @game.is_over {
+      @draft.orders == (old @draft.orders)[..max(old @draft.orders.size - 1, 0)]
+    } else {
+      identical(self, old self)
+    }
   }
 
-  // Whatever follows it, a line that begins with `undo` can only take orders off the letter's end.
-  claim if words_of(typed).first() == "undo" {
-    @draft.orders.size <= old @draft.orders.size
-      and @draft.orders == (old @draft.orders)[..@draft.orders.size]
-  }
-
-  claim if words_of(typed).first() == "undo" and words_of(typed).size > 1 {
-    identical(self, old self)
-  }
-
+  // `change` rewrites the order that it names, and touches nothing else.
   claim if command == :change {
     identical(self, Desk { ..old self, draft: @draft })
       and match change_in(typed, old @draft.orders.size) {
@@ -126,10 +120,21 @@ pub fn Desk.answer(edit self, typed: [u8]) -> Text {
       }
   }
 
+  // The right `send` shows how the steward read the draft, and the wrong one changes nothing.
   claim if is_posted {
     game.is_read_by(@game.report.readings, old @game.steward, old @draft)
       and result.starts_with(pages.readings(@game.report.readings))
       and @draft.orders.is_empty()
+  }
+
+  claim if command is :send | :send_blank and not is_posted { identical(self, old self) }
+
+  // No month goes by on a blank page unless the player has asked for just that.
+  claim if old @draft.orders.is_empty() and not is_send_blank(words) { identical(@game, old @game) }
+
+  // `second` only shows how he read the last letter.
+  claim if command == :second {
+    identical(self, old self) and result == pages.second_readings(@game.report.readings)
   }
 
   match command_in(typed) {
