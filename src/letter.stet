@@ -11,7 +11,7 @@ pub const max_things = 6
 pub type Letter { pub readonly orders: List<Order> = [] }
   claim @orders.size <= 4
   claim things_on(@orders) <= 6
-  claim @orders.sum(order => script.vowels_in(grammar.page_of(order))) <= 3
+  claim vowels_on(@orders) <= 3
   claim every order in @orders { grammar.is_readable(order) }
 
 pub type Refusal =
@@ -101,6 +101,14 @@ pub fn Letter.rewrite(edit self, at: Size, typed: [u8]) {
   proof vowels_are_among_letters(orders_in(script.ink(typed)))
   proof only_capital_vowels_arrive(typed)
   self = @spliced(at, at + 1, orders_in(script.ink(typed)))
+}
+
+// Strikes out the last order, with its whole list, and returns it.
+pub fn Letter.strike(edit self) -> Order? {
+  claim result == (old @orders).last()
+  claim @orders == (old @orders)[..max(old @orders.size - 1, 0)]
+
+  @orders.pop()
 }
 
 // The letter with these orders in place of its own from `start` up to `end`. This is given only the
@@ -206,12 +214,4 @@ spec fn vowels_on(orders: [Order]) -> Int {
 
 spec fn capital_vowels_in(typed: [u8]) -> Int {
   typed.count(key => key is 'A' | 'E' | 'I' | 'O' | 'U')
-}
-
-// Strikes out the last order, with its whole list, and returns it.
-pub fn Letter.strike(edit self) -> Order? {
-  claim result == (old @orders).last()
-  claim @orders == (old @orders)[..max(old @orders.size - 1, 0)]
-
-  @orders.pop()
 }
