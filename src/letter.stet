@@ -14,12 +14,17 @@ pub type Letter { pub readonly orders: List<Order> = [] }
   claim vowels_on(@orders) <= 3
   claim every order in @orders { grammar.is_readable(order) }
 
-pub type Refusal =
-  | unreadable(Order)
-  | too_many_orders
-  | too_many_things
-  // The line could have used those that are `left`, and those `freed` from the order at `at`.
-  | too_many_vowels(needed: Int, left: Int, freed: Int, at: Size)
+pub type Refusal = unreadable(Order) | too_many_orders | too_many_things | too_many_vowels(Shortage)
+
+// Why a line has too many vowels.
+pub data Shortage {
+  needed: Int,          // by the whole line
+  left: Int,            // in the letter as it stands
+  replaced: OldOrder?,  // by a change, and none for a new line
+}
+
+// Where the order stands in the letter, and the vowels that striking it out would give back.
+pub data OldOrder { at: Size, vowels: Int }
 
 pub fn Letter.new() -> Letter { Letter {} }
 
@@ -32,7 +37,7 @@ pub fn Letter.vowels_left(self) -> Int {
 pub fn Letter.things_named(self) -> Int {
   claim result == things_on(@orders)
 
-  @orders.sum(order => order.things.size)
+  things_named_by(@orders)
 }
 
 // How many more orders of one thing would fit.
@@ -41,6 +46,8 @@ pub fn Letter.orders_left(self) -> Int {
 
   min(max_orders - @orders.size, max_things - @things_named())
 }
+
+fn things_named_by(orders: [Order]) -> Int { orders.sum(order => order.things.size) }
 
 fn vowels_spent_by(orders: [Order]) -> Int {
   orders.sum(order => script.count_vowels(order.text()))
@@ -54,21 +61,28 @@ pub fn Letter.write(edit self, typed: [u8]) {
   claim if fails { identical(self, old self) }
 
   // A refusal's numbers are true of the line as it was typed, and of the letter as it stands.
-  claim if fails :too_many_vowels(needed, left, freed, _) {
-    needed == capital_vowels_in(typed) and left == 3 - vowels_on(@orders) and freed == 0
+  claim if fails :too_many_vowels(shortage) {
+    shortage.needed == capital_vowels_in(typed)
+      and shortage.left == 3 - vowels_on(@orders)
+      and shortage.replaced is none
   }
 
   // Nobody is told that they're short of vowels when they have enough.
-  claim if fails :too_many_vowels(needed, left, _, _) { 0 <= left < needed }
+  claim if fails :too_many_vowels(shortage) { 0 <= shortage.left < shortage.needed }
 
   // However the line is split, no letter of the alphabet is lost, added or moved.
   claim if succeeds {
     letters_in(@orders) == letters_in(old @orders) + letters(script.marks_of(typed))
   }
 
-  proof vowels_are_among_letters(orders_in(script.ink(typed)))
+  orders = orders_in(script.ink(typed))
+
+  // The orders' vowels are just the capital ones that were typed.
+  proof vowels_are_among_letters(orders)
   proof only_capital_vowels_arrive(typed)
-  self = @spliced(@orders.size, @orders.size, orders_in(script.ink(typed)))
+
+  if @refusal(orders, replacing: none) is some(reason) { fail reason }
+  @orders.append(orders)
 }
 
 // Puts all the orders on a typed line in place of the one at `at`, or else changes nothing.
@@ -80,27 +94,42 @@ pub fn Letter.rewrite(edit self, at: Size, typed: [u8]) {
   claim is_rewritten(self, old self, at, typed)
   claim if fails { identical(self, old self) }
 
+  // The reason for a refusal comes from the line's marks alone.
+  claim if fails Refusal(reason) {
+    reason == @refusal(orders_in(script.ink(typed)), replacing: at)
+  }
+
   // Whatever is typed, the other orders keep their marks and their sequence.
   claim @orders.size >= above.size + below.size
     and @orders[..above.size] == above
     and @orders[@orders.size - below.size..] == below
 
   // A refusal's numbers are true of the line, and of the letter with its old order still in it.
-  claim if fails :too_many_vowels(needed, left, freed, named) {
-    needed == capital_vowels_in(typed)
-      and left == 3 - vowels_on(@orders)
-      and named == at
-      and freed == script.vowels_in(grammar.page_of(@orders[at]))
+  claim if fails :too_many_vowels(shortage) {
+    shortage.needed == capital_vowels_in(typed)
+      and shortage.left == 3 - vowels_on(@orders)
+      and shortage.replaced is some(replaced)
+      and replaced.at == at
+      and replaced.vowels == script.vowels_in(grammar.page_of(@orders[at]))
   }
 
   // Together, the vowels that it tells of are all that the other orders leave, and still too few.
-  claim if fails :too_many_vowels(needed, left, freed, _) {
-    left + freed == 3 - vowels_on(above + below) and 0 <= left <= left + freed < needed
+  claim if fails :too_many_vowels(shortage) {
+    vowels_offered(shortage) == 3 - vowels_on(above + below)
+      and 0 <= shortage.left <= vowels_offered(shortage) < shortage.needed
   }
 
-  proof vowels_are_among_letters(orders_in(script.ink(typed)))
+  orders = orders_in(script.ink(typed))
+
+  // The orders' vowels are just the capital ones that were typed.
+  proof vowels_are_among_letters(orders)
   proof only_capital_vowels_arrive(typed)
-  self = @spliced(at, at + 1, orders_in(script.ink(typed)))
+
+  // `refusal` counts the new orders after all the others, wherever they will stand.
+  proof place_makes_no_difference(above, orders, below)
+
+  if @refusal(orders, replacing: at) is some(reason) { fail reason }
+  @orders = @orders[..at] + orders + @orders[at + 1..]
 }
 
 // Strikes out the last order, with its whole list, and returns it.
@@ -111,53 +140,56 @@ pub fn Letter.strike(edit self) -> Order? {
   @orders.pop()
 }
 
-// The letter with these orders in place of its own from `start` up to `end`. This is given only the
-// marks, so not even its refusal can depend on what was meant.
-fn Letter.spliced(self, start: Size, end: Size, orders: [Order]) -> Letter {
-  require start <= end <= @orders.size
-  spec wanted = @orders[..start] + orders + @orders[end..]
-  claim succeeds == can_be_sent(wanted)
-  claim if succeeds { result.orders == wanted }
-  claim if fails :too_many_vowels(needed, left, freed, named) {
-    needed == vowels_on(orders)
-      and left == 3 - vowels_on(@orders)
-      and named == start
-      and freed == vowels_on(@orders[start..end])
-      and left + freed == 3 - vowels_on(@orders[..start] + @orders[end..])
-      and 0 <= left <= left + freed < needed
+// Why the letter can't take these orders, as a new line or in place of one of its own. The first
+// that can't be added gives the reason. This is given only the marks, so not even a refusal can
+// depend on what was meant.
+fn Letter.refusal(self, orders: [Order], replacing: Size?) -> Refusal? {
+  require if replacing is some(at) { at < @orders.size }
+  claim (result is none) == can_be_sent(all_but(@orders, replacing) + orders)
+  claim if result is some(:too_many_vowels(shortage)) {
+    has_true_numbers(shortage, @orders, orders, replacing)
+      and vowels_offered(shortage) < shortage.needed
   }
 
-  // Each vowel in the letter is either freed, or kept by one of the other orders.
-  prove @orders == @orders[..start] + @orders[start..end] + @orders[end..]
-  prove vowels_on(@orders)
-    == vowels_on(@orders[..start]) + vowels_on(@orders[start..end]) + vowels_on(@orders[end..])
+  kept = @orders_without(replacing)
+  var things = things_named_by(kept), vowels = vowels_spent_by(kept)
+  for done, order in orders {
+    invariant things == things_on(kept) + things_on(orders[..done])
+    invariant vowels == vowels_on(kept) + vowels_on(orders[..done])
+    invariant can_be_sent(kept + orders[..done])
 
-  var changed = copy self
-  changed.orders.remove_range(start, end)
-  for at, order in orders {
-    invariant changed.orders == @orders[..start] + orders[..at] + @orders[end..]
+    // No later order can make up for a fault in this one.
+    proof line_has_at_least(orders, done)
 
-    prove orders == orders[..at] + [order] + orders[at + 1..]
-    prove vowels_on(orders) >= vowels_on(orders[..at]) + script.vowels_in(grammar.page_of(order))
-    prove vowels_on(changed.orders)
-      == vowels_on(@orders[..start]) + vowels_on(orders[..at]) + vowels_on(@orders[end..])
-    prove things_on(orders) >= things_on(orders[..at]) + order.things.size
-
-    // The first order that can't be added gives the reason, but the numbers are the whole line's,
-    // and those of the letter as it stands, with nothing struck out.
-    if changed.orders.size == max_orders { fail Refusal.too_many_orders }
-    if order.things.size > max_things - changed.things_named() { fail Refusal.too_many_things }
-    if script.count_vowels(order.text()) > changed.vowels_left() {
-      freed = vowels_spent_by(@orders[start..end])
-      fail Refusal.too_many_vowels(vowels_spent_by(orders), @vowels_left(), freed, start)
-    }
-
-    if grammar.readings(order).is_empty() { fail Refusal.unreadable(order) }
-
-    changed.orders.insert(start + at, order)
+    if kept.size + done == max_orders { return :too_many_orders }
+    things += order.things.size
+    if things > max_things { return :too_many_things }
+    vowels += script.count_vowels(order.text())
+    if vowels > script.vowel_allowance { return :too_many_vowels(@shortage(orders, replacing)) }
+    if grammar.readings(order).is_empty() { return :unreadable(order) }
   }
 
-  changed
+  none
+}
+
+fn Letter.orders_without(self, replacing: Size?) -> List<Order> {
+  require if replacing is some(at) { at < @orders.size }
+  claim result == all_but(@orders, replacing)
+
+  at = replacing else return @orders
+  @orders[..at] + @orders[at + 1..]
+}
+
+// The numbers are the whole line's, and those of the letter as it stands, with nothing struck out.
+fn Letter.shortage(self, orders: [Order], replacing: Size?) -> Shortage {
+  require if replacing is some(at) { at < @orders.size }
+  claim has_true_numbers(result, @orders, orders, replacing)
+
+  Shortage {
+    needed: vowels_spent_by(orders),
+    left: @vowels_left(),
+    replaced: replacing.map(at => OldOrder { at, vowels: script.count_vowels(@orders[at].text()) }),
+  }
 }
 
 // The line's orders follow the earlier ones if there's room and he can read them. Otherwise
@@ -210,6 +242,28 @@ spec fn things_on(orders: [Order]) -> Int { orders.sum(order => order.things.siz
 
 spec fn vowels_on(orders: [Order]) -> Int {
   orders.sum(order => script.vowels_in(grammar.page_of(order)))
+}
+
+// The orders that a line leaves standing.
+spec fn all_but(orders: [Order], replacing: Size?) -> [Order] {
+  if replacing is some(at) and at < orders.size { orders[..at] + orders[at + 1..] } else { orders }
+}
+
+spec fn has_true_numbers(
+  shortage: Shortage,
+  written: [Order],
+  line: [Order],
+  replacing: Size?,
+) -> Bool {
+  shortage.needed == vowels_on(line)
+    and shortage.left == 3 - vowels_on(written)
+    and vowels_offered(shortage) == 3 - vowels_on(all_but(written, replacing))
+    and shortage.replaced?.at == replacing
+}
+
+// All the vowels that a refusal says the line could have used.
+spec fn vowels_offered(shortage: Shortage) -> Int {
+  shortage.left + (shortage.replaced?.vowels else 0)
 }
 
 spec fn capital_vowels_in(typed: [u8]) -> Int {

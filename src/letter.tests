@@ -22,7 +22,12 @@ test "what was meant leaves no trace" {
 
 test "three vowels get through, and a fourth doesn't" {
   var letter = written("mEnd the bOAt")
-  expect letter.write("milk the gOat") fails :too_many_vowels(1, 0, 0, _)
+  expect letter.write("milk the gOat") fails :too_many_vowels(Shortage {
+    needed: 1,
+    left: 0,
+    replaced: none,
+  })
+
   letter.write("milk the goat")
   expect letter.page() == ["mend th boat", "mlk th gt"]
 }
@@ -90,7 +95,11 @@ test "a verb needs a thing in its own part" {
 
 test "the capital A of an and costs a vowel" {
   expect written("sow beets And beans").vowels_left() == 2
-  expect written("sOw bEEts And beans") fails :too_many_vowels(4, 3, 0, _)
+  expect written("sOw bEEts And beans") fails :too_many_vowels(Shortage {
+    needed: 4,
+    left: 3,
+    replaced: none,
+  })
 }
 
 test "a blank part before an and is dropped, and its comma is kept" {
@@ -133,7 +142,12 @@ test "the old order's place, things and vowels are free for the new one, and no 
   var letter = copy full
   expect letter.rewrite(1, "sow corn, sow leeks") fails :too_many_orders
   expect letter.rewrite(1, "sow corn, leeks, onions, beets") fails :too_many_things
-  expect letter.rewrite(1, "sOw cOrn, lEeks") fails :too_many_vowels(3, 0, 2, 1)
+  expect letter.rewrite(1, "sOw cOrn, lEeks") fails :too_many_vowels(Shortage {
+    needed: 3,
+    left: 0,
+    replaced: some(OldOrder { at: 1, vowels: 2 }),
+  })
+
   expect letter == full
 
   letter.rewrite(1, "sow cOrn, lEeks, onions")

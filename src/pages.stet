@@ -6,7 +6,7 @@ import ./farm
 import ./game { Ending, Game }
 import ./jobs
 import ./grammar { Order, page_of, sentence_of }
-import ./letter { Letter, Refusal }
+import ./letter { Letter, Refusal, Shortage }
 import ./lexicon { Season }
 import ./reply { Reply }
 import ./script
@@ -144,15 +144,21 @@ pub fn refusal(reason: Refusal) -> Text {
   why = match reason {
     :too_many_orders => "a letter holds only {letter.max_orders} orders"
     :too_many_things => "a letter names only {letter.max_things} things"
-    :too_many_vowels(needed, left, freed, at) => {
-      vowels = needed.with_noun("capital vowel", "capital vowels")
-      plus = if freed > 0 { ", plus the {freed} in order {at + 1}" } else { "" }
-      "that takes {vowels}, and you have {left} left{plus}"
-    }
+    :too_many_vowels(shortage) => why_short(shortage)
     :unreadable(order) => why_unreadable(order)
   }
 
   "Not written: {why}."
+}
+
+fn why_short(shortage: Shortage) -> Text {
+  needed = shortage.needed.with_noun("capital vowel", "capital vowels")
+  plus = match shortage.replaced {
+    some(order) if order.vowels > 0 => ", plus the {order.vowels} in order {order.at + 1}"
+    else => ""
+  }
+
+  "that takes {needed}, and you have {shortage.left} left{plus}"
 }
 
 // Speaks of the first part that he can't read.

@@ -1,4 +1,5 @@
-// Why a line's orders hold just its capital vowels, and why a good letter's start is one too.
+// Why a line's orders hold just its capital vowels, and how a letter's limits carry over to some of
+// its orders, or to the same ones in another sequence.
 part of letter
 
 proof fn only_capital_vowels_arrive(typed: [u8]) {
@@ -51,4 +52,16 @@ proof fn joining_keeps_vowels(words: [Text]) {
 proof fn start_can_be_sent(above: [Order], below: [Order]) {
   require can_be_sent(above + below)
   claim can_be_sent(above)
+}
+
+proof fn line_has_at_least(orders: [Order], at: Size) {
+  require at < orders.size
+  claim things_on(orders) >= things_on(orders[..at]) + orders[at].things.size
+  claim vowels_on(orders) >= vowels_on(orders[..at]) + script.vowels_in(grammar.page_of(orders[at]))
+
+  prove orders == orders[..at] + [orders[at]] + orders[at + 1..]
+}
+
+proof fn place_makes_no_difference(above: [Order], orders: [Order], below: [Order]) {
+  claim can_be_sent(above + orders + below) == can_be_sent(above + below + orders)
 }
