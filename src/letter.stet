@@ -2,7 +2,7 @@
 part proofs/letter
 
 import ./grammar { Order }
-import ./punctuation { letters, letters_in, orders_in }
+import ./punctuation { a_to_z_in_marks, a_to_z_in_orders, orders_in }
 import ./script
 
 pub const max_orders = 4
@@ -72,13 +72,14 @@ pub fn Letter.write(edit self, typed: [u8]) {
 
   // However the line is split, no letter of the alphabet is lost, added or moved.
   claim if succeeds {
-    letters_in(@orders) == letters_in(old @orders) + letters(script.marks_of(typed))
+    a_to_z_in_orders(@orders)
+      == a_to_z_in_orders(old @orders) + a_to_z_in_marks(script.marks_of(typed))
   }
 
   orders = orders_in(script.ink(typed))
 
   // The orders' vowels are just the capital ones that were typed.
-  proof vowels_are_among_letters(orders)
+  proof vowels_are_among_a_to_z(orders)
   proof only_capital_vowels_arrive(typed)
 
   if @refusal(orders, replacing: none) is some(reason) { fail reason }
@@ -122,7 +123,7 @@ pub fn Letter.rewrite(edit self, at: Size, typed: [u8]) {
   orders = orders_in(script.ink(typed))
 
   // The orders' vowels are just the capital ones that were typed.
-  proof vowels_are_among_letters(orders)
+  proof vowels_are_among_a_to_z(orders)
   proof only_capital_vowels_arrive(typed)
 
   // `refusal` counts the new orders after all the others, wherever they will stand.

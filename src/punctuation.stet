@@ -11,15 +11,15 @@ pub fn orders_in(marks: [u8]) -> List<Order> {
     .flat_map(sentence => orders_in_sentence(sentence))
 
   // However the line is split, no letter of the alphabet is lost, added or moved.
-  claim letters_in(result) == letters(marks)
+  claim a_to_z_in_orders(result) == a_to_z_in_marks(marks)
 
   sentences = marks.split_where(mark => mark is '.' | ';' | '!')
   prove sentences == marks.split_where(mark => is_full_stop(mark))
-  proof splitting_keeps_letters(marks, mark => is_full_stop(mark))
+  proof splitting_keeps_a_to_z(marks, mark => is_full_stop(mark))
 
   var orders = List<Order>()
   for at, sentence in sentences {
-    invariant letters_in(orders) == sentences[..at].flat_map(done => letters(done))
+    invariant a_to_z_in_orders(orders) == sentences[..at].flat_map(done => a_to_z_in_marks(done))
 
     orders.append(orders_in_sentence(sentence))
   }
@@ -31,12 +31,12 @@ spec fn is_full_stop(mark: u8) -> Bool { mark == '.' or mark == ';' or mark == '
 
 // A list item joins the order before it, if there is one. Any other part begins a new order.
 fn orders_in_sentence(sentence: [u8]) -> List<Order> {
-  claim letters_in(result) == letters(sentence)
+  claim a_to_z_in_orders(result) == a_to_z_in_marks(sentence)
   claim any runs: List<List<Part>> { falls_into(parts_of(sentence), runs, result) }
 
   runs = cut_before(parts_of(sentence), part => not is_list_item(part))
   orders = runs.map(run => Order(run))
-  proof orders_keep_letters(runs, orders)
+  proof orders_keep_a_to_z(runs, orders)
   orders
 }
 
@@ -68,15 +68,15 @@ fn is_list_item(part: Part) -> Bool {
 fn parts_of(sentence: [u8]) -> List<Part> {
   claim result
     == sentence.split_where(mark => mark == ',').flat_map(stretch => parts_between_commas(stretch))
-  claim letters_among(result) == letters(sentence)
+  claim a_to_z_in_parts(result) == a_to_z_in_marks(sentence)
 
   stretches = sentence.split_where(mark => mark == ',')
-  proof splitting_keeps_letters(sentence, mark => mark == ',')
+  proof splitting_keeps_a_to_z(sentence, mark => mark == ',')
 
   var parts = List<Part>()
   for at, stretch in stretches {
     invariant parts == stretches[..at].flat_map(done => parts_between_commas(done))
-    invariant letters_among(parts) == stretches[..at].flat_map(done => letters(done))
+    invariant a_to_z_in_parts(parts) == stretches[..at].flat_map(done => a_to_z_in_marks(done))
 
     parts.append(parts_between_commas(stretch))
   }
@@ -86,7 +86,7 @@ fn parts_of(sentence: [u8]) -> List<Part> {
 
 // A sentence's first part counts as following a comma too. That never shows, as it begins an order.
 fn parts_between_commas(stretch: [u8]) -> List<Part> {
-  claim letters_among(result) == letters(stretch)
+  claim a_to_z_in_parts(result) == a_to_z_in_marks(stretch)
   claim every at, part in result { part.follows_comma == (at == 0) }
 
   // The words are cut before each "and" and nowhere else, and only blank runs of them are dropped.
@@ -97,15 +97,15 @@ fn parts_between_commas(stretch: [u8]) -> List<Part> {
 
   runs = cut_before(words_in(stretch), word => grammar.is_and(word))
   prove is_cut_at_ands(words_in(stretch), runs)
-  proof runs_keep_letters(runs)
+  proof runs_keep_a_to_z(runs)
 
   spec all_runs = runs
   var parts = List<Part>()
   for at, words in take runs {
     invariant parts.map(part => part.words) == all_runs[..at].filter(run => not is_all_blank(run))
-    invariant letters_among(parts) == all_runs[..at].flat_map(run => letters_of(run))
+    invariant a_to_z_in_parts(parts) == all_runs[..at].flat_map(run => a_to_z_in_words(run))
 
-    proof blank_words_have_no_letters(words)
+    proof blank_words_have_no_a_to_z(words)
     if words.all(word => word.is_blank()) { continue }
     parts.push(Part { words, follows_comma: parts.is_empty() })
   }
@@ -133,7 +133,7 @@ pub fn words_on(marks: [u8]) -> List<Text> {
 // A stretch with nothing to see in it has no words.
 fn words_in(stretch: [u8]) -> List<Text> {
   claim result == if is_blank(stretch.utf8_lossy()) { [] } else { stretch.utf8_lossy().word_list() }
-  claim letters_of(result) == letters(stretch) by { part_keeps_letters(stretch) }
+  claim a_to_z_in_words(result) == a_to_z_in_marks(stretch) by { stretch_keeps_a_to_z(stretch) }
 
   text = stretch.utf8_lossy()
   if text.is_blank() { [] } else { text.words().map(word => copy word) }
@@ -161,16 +161,19 @@ fn cut_before<T>(take items: List<T>, begins_run: fn(T) -> Bool) -> List<List<T>
   runs
 }
 
-spec fn is_blank(part: [u8]) -> Bool {
-  every char in utf8_chars(part) { is_blank_char(char) }
+spec fn is_blank(text: [u8]) -> Bool {
+  every char in utf8_chars(text) { is_blank_char(char) }
 }
 
-pub spec fn letters(marks: [u8]) -> [u8] { marks.filter(mark => 'a' <= mark <= 'z') }
+// What's left, in sequence, without the spaces, the stops and whatever else isn't from a to z.
+pub spec fn a_to_z_in_marks(marks: [u8]) -> [u8] { marks.filter(mark => 'a' <= mark <= 'z') }
 
-pub spec fn letters_of(words: [Text]) -> [u8] { words.flat_map(word => letters(word)) }
+pub spec fn a_to_z_in_words(words: [Text]) -> [u8] { words.flat_map(word => a_to_z_in_marks(word)) }
 
-pub spec fn letters_among(parts: [Part]) -> [u8] { parts.flat_map(part => letters_of(part.words)) }
+pub spec fn a_to_z_in_parts(parts: [Part]) -> [u8] {
+  parts.flat_map(part => a_to_z_in_words(part.words))
+}
 
-pub spec fn letters_in(orders: [Order]) -> [u8] {
-  orders.flat_map(order => letters_of(order.verb.words) + letters_among(order.things))
+pub spec fn a_to_z_in_orders(orders: [Order]) -> [u8] {
+  orders.flat_map(order => a_to_z_in_words(order.verb.words) + a_to_z_in_parts(order.things))
 }

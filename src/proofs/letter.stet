@@ -4,23 +4,23 @@ part of letter
 
 proof fn only_capital_vowels_arrive(typed: [u8]) {
   decreases typed.size
-  claim script.vowels_in(letters(script.marks_of(typed))) == capital_vowels_in(typed)
+  claim script.vowels_in(a_to_z_in_marks(script.marks_of(typed))) == capital_vowels_in(typed)
 
   if typed.size > 0 { only_capital_vowels_arrive(typed[1..]) }
 }
 
-proof fn vowels_are_among_letters(orders: [Order]) {
+proof fn vowels_are_among_a_to_z(orders: [Order]) {
   decreases orders.size
-  claim vowels_on(orders) == script.vowels_in(letters_in(orders))
+  claim vowels_on(orders) == script.vowels_in(a_to_z_in_orders(orders))
 
   if orders.size > 0 {
     page_keeps_vowels(orders[0])
-    vowels_are_among_letters(orders[1..])
+    vowels_are_among_a_to_z(orders[1..])
   }
 }
 
 proof fn page_keeps_vowels(order: Order) {
-  claim script.vowels_in(grammar.page_of(order)) == script.vowels_in(letters_in([order]))
+  claim script.vowels_in(grammar.page_of(order)) == script.vowels_in(a_to_z_in_orders([order]))
 
   joining_keeps_vowels(order.verb.words)
   list_keeps_vowels(order.things)
@@ -29,7 +29,7 @@ proof fn page_keeps_vowels(order: Order) {
 proof fn list_keeps_vowels(parts: [grammar.Part]) {
   decreases parts.size
   claim script.vowels_in(grammar.page_of_list(parts))
-    == script.vowels_in(punctuation.letters_among(parts))
+    == script.vowels_in(punctuation.a_to_z_in_parts(parts))
 
   if parts.size > 0 {
     joining_keeps_vowels(parts[0].words)
@@ -37,14 +37,15 @@ proof fn list_keeps_vowels(parts: [grammar.Part]) {
     first = grammar.gap(parts[0].follows_comma) + parts[0].words.join(" ")
     prove grammar.page_of_list(parts) == first + grammar.page_of_list(parts[1..])
     prove script.vowels_in(first) == script.vowels_in(parts[0].words.join(" "))
-    prove punctuation.letters_among(parts)
-      == punctuation.letters_of(parts[0].words) + punctuation.letters_among(parts[1..])
+    prove punctuation.a_to_z_in_parts(parts)
+      == punctuation.a_to_z_in_words(parts[0].words) + punctuation.a_to_z_in_parts(parts[1..])
   }
 }
 
 proof fn joining_keeps_vowels(words: [Text]) {
   decreases words.size
-  claim script.vowels_in(words.join(" ")) == script.vowels_in(words.flat_map(word => letters(word)))
+  claim script.vowels_in(words.join(" "))
+    == script.vowels_in(words.flat_map(word => a_to_z_in_marks(word)))
 
   if words.size > 0 { joining_keeps_vowels(words[..words.size - 1]) }
 }
