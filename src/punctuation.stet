@@ -13,7 +13,7 @@ pub fn orders_in(marks: [u8]) -> List<Order> {
   // However the line is split, no letter of the alphabet is lost, added or moved.
   claim a_to_z_in_orders(result) == a_to_z_in_marks(marks)
 
-  sentences = marks.split_where(mark => mark is '.' | ';' | '!')
+  sentences = marks.split_where(mark => ends_sentence(mark))
   prove sentences == marks.split_where(mark => is_full_stop(mark))
   proof splitting_keeps_a_to_z(marks, mark => is_full_stop(mark))
 
@@ -25,6 +25,12 @@ pub fn orders_in(marks: [u8]) -> List<Order> {
   }
 
   orders
+}
+
+fn ends_sentence(mark: u8) -> Bool {
+  claim result == is_full_stop(mark)
+
+  mark is '.' | ';' | '!'
 }
 
 spec fn is_full_stop(mark: u8) -> Bool { mark == '.' or mark == ';' or mark == '!' }
@@ -127,7 +133,9 @@ spec fn is_all_blank(words: [Text]) -> Bool {
 
 // The words that a line has between its stops, whether or not he could read them.
 pub fn words_on(marks: [u8]) -> List<Text> {
-  marks.split_where(mark => mark is '.' | ',' | ';' | '!').flat_map(stretch => words_in(stretch))
+  marks
+    .split_where(mark => ends_sentence(mark) or mark == ',')
+    .flat_map(stretch => words_in(stretch))
 }
 
 // A stretch with nothing to see in it has no words.
