@@ -1,6 +1,6 @@
 import ./helpers { deeds_in, order_of }
+import ./model
 import ./pages
-import ./script
 
 fn Game.post(edit self, typed: Str) -> Report {
   var sent = Letter()
@@ -125,23 +125,13 @@ test "an idle year brings 24 different jobs, and pays for each" (seed: Int) {
   expect game.farm.purse == 10 - 24 * 3
 }
 
-// Every way to write the sentence with at most three of its vowels.
-fn ways_to_write(sentence: Str) -> List<Text> {
-  var ways: List<Text> = [""]
-  for letter in sentence.bytes {
-    kept = ways.map(way => "{way}{Char(letter)}")
-    ways = if script.is_vowel(letter) { ways + kept } else { kept }
-  }
-
-  ways.filter(way => script.count_vowels(way) <= 3)
-}
-
 test "three vowels can get any job done, whatever is on his mind" {
   for job in jobs.in_season(each(Season.all)) {
     // A thought can sway him only if another deed is just as fully spelled out.
     ways = lexicon.nouns
       .filter(noun => noun.thing == job.deed.thing)
-      .flat_map(noun => ways_to_write("{job.deed.verb.name} {noun.text}"))
+      .flat_map(noun => model.ways_to_write("{job.deed.verb.name} {noun.text}"))
+      .filter(way => model.count_vowels(way) <= 3)
 
     expect ways.any(way => {
       found = Circumstances { season: :spring }.interpret(order_of(way)) else return false

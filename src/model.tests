@@ -213,13 +213,6 @@ pub fn count_things(orders: [Text]) -> Int {
 
 pub fn count_vowels(text: Str) -> Int { text.bytes.count(letter => "aeiouAEIOU".has(letter)) }
 
-pub fn is_good_letter(orders: [Text]) -> Bool {
-  orders.size <= 4
-    and count_things(orders) <= 6
-    and count_vowels(orders.join(" ")) <= 3
-    and orders.all(order => not sentences(order).is_empty())
-}
-
 pub type Fault = no_room | no_things | no_vowels | no_reading | repeated
 
 // What's wrong with the first order that the letter can't take.
@@ -228,12 +221,15 @@ pub fn first_fault(orders: [Text]) -> Fault? {
     if at >= 4 { return :no_room }
     if count_things(orders[..at + 1]) > 6 { return :no_things }
     if count_vowels(orders[..at + 1].join(" ")) > 3 { return :no_vowels }
-    if loose_sentences(order).is_empty() { return :no_reading }
-    if sentences(order).is_empty() { return :repeated }
+    if sentences(order).is_empty() {
+      return if loose_sentences(order).is_empty() { :no_reading } else { :repeated }
+    }
   }
 
   none
 }
+
+pub fn is_good_letter(orders: [Text]) -> Bool { first_fault(orders) is none }
 
 // A line of a few orders, some with lists, untidily typed, with some capitals and now and then a
 // stray mark.

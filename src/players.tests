@@ -5,7 +5,7 @@ import ./grammar { Deed }
 import ./helpers { deeds_in, order_of }
 import ./letter { Letter }
 import ./lexicon { Thing }
-import ./script
+import ./model
 
 // The deeds that are worth doing this month, most urgent first.
 fn plan(state: Game) -> List<Deed> {
@@ -27,18 +27,6 @@ fn sentence(deed: Deed) -> Text {
   "{deed.verb.name} the {if deed.thing.kind == :crop { deed.thing.in_general() } else { deed.thing.name }}"
 }
 
-// Every way to type the sentence, with the fewest capital vowels first.
-fn ways_to_type(plain: Str) -> List<Text> {
-  var ways: List<Text> = [""]
-  for letter in plain.bytes {
-    small = ways.map(way => "{way}{Char(letter)}")
-    capital = ways.map(way => "{way}{Char(letter.upper_ascii())}")
-    ways = if script.is_vowel(letter) { small + capital } else { small }
-  }
-
-  ways.sorted_by(way => script.ink(way).size)
-}
-
 // Never spends a vowel.
 fn careless_letter(state: Game) -> List<Text> {
   plan(state).first_items(4).map(deed => sentence(deed))
@@ -48,11 +36,13 @@ fn careless_letter(state: Game) -> List<Text> {
 fn careful_letter(state: Game) -> List<Text> {
   var draft = Letter(), lines = List<Text>()
   for deed in plan(state) {
-    line = ways_to_type(sentence(deed)).first_where(way => {
-      found = state.steward.interpret(order_of(script.ink(way).utf8_lossy()))
+    fewest_vowels_first = model.ways_to_write(sentence(deed)).sorted_by(way => way.size)
+    marks = fewest_vowels_first.first_where(way => {
+      found = state.steward.interpret(order_of(way))
       found is some(read) and deeds_in(read.best.reading) == [deed]
     }) else panic("a sentence in full is read as it stands")
 
+    line = marks.upper_ascii()  // In capitals, the marks reach the page just as they are.
     draft.write(line) catch _ { continue }  // The letter is out of room or vowels.
     lines.push(line)
   }

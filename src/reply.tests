@@ -18,16 +18,23 @@ test "he writes without vowels, but for one in each word that matters" {
   ]
 }
 
-fn vowels_in(report: Report) -> Int { script.count_vowels(Reply(report).marks().utf8_lossy()) }
+fn vowels_smuggled_for(report: Report) -> Int {
+  script.count_vowels(Reply(report).marks().utf8_lossy())
+}
 
 test "news of a job names its verb and its thing, and has a vowel" {
   for job in jobs.in_season(each(Season.all)) {
     expect job.news.contains(job.deed.verb.name)
-    expect vowels_in(Report { new_jobs: [job] }) == 1
+    expect vowels_smuggled_for(Report { new_jobs: [job] }) == 1
   }
 }
 
 test "every postscript names its fancy, with a vowel" {
-  for verb in Verb.all { expect vowels_in(Report { fancy: :verb(verb) }) == 1 }
-  for thing in Thing.all { expect vowels_in(Report { fancy: :thing(thing) }) == 1 }
+  for verb in Verb.all {
+    expect vowels_smuggled_for(Report { fancy: :verb(verb) }) == 1
+  }
+
+  for thing in Thing.all {
+    expect vowels_smuggled_for(Report { fancy: :thing(thing) }) == 1
+  }
 }
