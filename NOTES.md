@@ -22,7 +22,7 @@ None.
 ## Other rules that a player would notice
 ### Commands
 - A command may be in capitals or not. Its words are split at spaces and tabs, and not at stops, so `undo, sow corn` is refused as a bad order.
-- Later in a line, even after just a stop or `change 1`, "undo" reaches the page as `nd`, and is an "and". After nothing but a word of no-break or zero-width spaces, it counts as `undo` with more words.
+- Later in a line, even after just a stop or `change 1`, "undo" reaches the page as `nd`, and is an "and". But if only no-break or zero-width spaces and then a plain space come before it, the line counts as `undo` with more words.
 - Any line whose first word is `change` is that command. The next word must be just 1, 2, 3 or 4, and the draft must have that order, or else the player is only asked which order to change.
 - A change replaces the order with its whole list, and shows the draft. The rest of its line is written like any other line, and never joins the order above it. It may hold several orders or none, and the later orders move down or up.
 - The draft's "orders left" is how many more orders of one thing would fit.
