@@ -6,10 +6,9 @@ expect_text() {
   grep -qF -- "$2" "$1" || { echo "expected '$2' in $1, but got: $(head -c 4000 "$1")"; exit 1; }
 }
 
-# The README's example.
+# The README's example prints just what the README shows.
 printf 'mend the gate, mEnd the nets\nsend\nsecond\n' | "$PROGRAM" --seed 7 > out
-expect_text out 'mnd th gt    ->  mind the goat'
-expect_text out 'second:  mend the gate'
+sed -n '/^```text$/,/^```$/p' "$(dirname "$0")/../README.md" | sed '1d; s/^```$//' | diff - out
 
 # A whole year, which its seed repeats.
 for _ in 1 2 3 4 5 6 7 8 9 10 11 12; do printf 'milk the gOat\nsend\n'; done > year
