@@ -60,6 +60,7 @@ proof fn line_has_at_least(orders: [Order], at: Size) {
   claim things_on(orders) >= things_on(orders[..at]) + orders[at].things.size
   claim vowels_on(orders) >= vowels_on(orders[..at]) + script.vowels_in(grammar.page_of(orders[at]))
 
+  // The orders after this one can only add to each sum.
   prove orders == orders[..at] + [orders[at]] + orders[at + 1..]
 }
 
